@@ -1,0 +1,66 @@
+// Integer vectors and matrices in three dimensions. The input decides how large the numbers get, so
+// every result is either exact or an Overflow.
+
+pub type Vector = [Int; 3]
+
+// A matrix is its three rows.
+pub type Matrix = [Vector; 3]
+
+pub data Overflow {}
+
+pub const zero: Vector = [0, 0, 0]
+pub const identity: Matrix = [[1, 0, 0], [0, 1, 0], [0, 0, 1]]
+
+// Returns a * b + c. The lowest Int counts as an overflow, so that every result can be negated.
+pub fn multiply_add(a: Int, b: Int, c: Int) -> Int {
+  claim if succeeds { result == a * b + c }
+  claim fails == not (-Int.max_value() <= a * b + c <= Int.max_value())
+
+  wide = i128(a) * i128(b) + i128(c)
+  if wide < -Int.max_value() or wide > Int.max_value() { fail Overflow {} }
+  Int(wide)
+}
+
+pub fn multiply(a: Int, b: Int) -> Int { multiply_add(a, b, 0) }
+
+// Returns base + factor * step.
+pub fn add_multiple(base: Vector, factor: Int, step: Vector) -> Vector {
+  [
+    multiply_add(factor, step[0], base[0]),
+    multiply_add(factor, step[1], base[1]),
+    multiply_add(factor, step[2], base[2]),
+  ]
+}
+
+pub fn add(a: Vector, b: Vector) -> Vector { add_multiple(a, 1, b) }
+pub fn subtract(a: Vector, b: Vector) -> Vector { add_multiple(a, -1, b) }
+pub fn scale(factor: Int, vector: Vector) -> Vector { add_multiple(zero, factor, vector) }
+
+pub fn dot(a: Vector, b: Vector) -> Int {
+  multiply_add(a[0], b[0], multiply_add(a[1], b[1], multiply(a[2], b[2])))
+}
+
+// Returns the matrix times a column vector.
+pub fn apply(matrix: Matrix, vector: Vector) -> Vector {
+  [dot(matrix[0], vector), dot(matrix[1], vector), dot(matrix[2], vector)]
+}
+
+pub fn transpose(m: Matrix) -> Matrix {
+  [[m[0][0], m[1][0], m[2][0]], [m[0][1], m[1][1], m[2][1]], [m[0][2], m[1][2], m[2][2]]]
+}
+
+pub fn product(left: Matrix, right: Matrix) -> Matrix {
+  columns = transpose(right)
+  [apply(columns, left[0]), apply(columns, left[1]), apply(columns, left[2])]
+}
+
+pub fn trace_of(matrix: Matrix) -> Int {
+  dot([matrix[0][0], matrix[1][1], matrix[2][2]], [1, 1, 1])
+}
+
+pub fn determinant(m: Matrix) -> Int { dot(m[0], [minor(m, 1, 2), minor(m, 2, 0), minor(m, 0, 1)]) }
+
+// Returns the determinant of two columns of the last two rows.
+fn minor(m: Matrix, left: Int, right: Int) -> Int {
+  multiply_add(m[1][left], m[2][right], -multiply(m[1][right], m[2][left]))
+}

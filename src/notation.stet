@@ -1,0 +1,180 @@
+// Reads and writes the notation of the International Tables, such as "-y,x-y,z+1/3".
+import scan
+import ./exact { Matrix, Vector }
+import ./operation { Operation }
+
+// The generators that the user listed. `denominator` is the least common denominator of their
+// translations, which is the same for all the sets of generators of one group.
+pub data Input { operations: List<Operation>, denominator: Int }
+
+pub table Mistake | message: Str {
+  not_a_triplet   | "expected three coordinates, as in -y,x,z+1/2"
+  bad_term        | "expected terms such as x, -2y or +1/2"
+  decimal         | "a decimal may not be exact, so write a fraction such as 1/3"
+  zero_divisor    | "a fraction's denominator is zero"
+  changes_volume  | "not a symmetry operation, since its determinant isn't 1 or -1"
+}
+
+pub data BadGenerator { line: Int, text: Text, mistake: Mistake }
+pub data NoGenerators {}
+
+// A fraction in lowest terms, with a positive denominator.
+data Fraction { numerator: Int, denominator: Int }
+
+// One part of a triplet, such as "x-y+1/3".
+data Coordinate { coefficients: Vector, constant: Fraction }
+
+type Triplet = [Coordinate; 3]
+
+const digits = ascii_set("0123456789")
+const coordinate_names = ["x", "y", "z"]
+
+// Reads generators that are separated by newlines or semicolons. A # starts a comment.
+pub fn parse(text: Str) -> Input {
+  var triplets = List<Triplet>()
+  for at, line in text.lines() {
+    for part in line.cut('#').0.split(';') {
+      if part.is_blank() { continue }
+      triplet = parse_triplet(part.lower_ascii()) catch Mistake(mistake) {
+        fail BadGenerator { line: at + 1, text: part.trim(), mistake }
+      }
+
+      triplets.push(triplet)
+    }
+  }
+
+  if triplets.is_empty() { fail NoGenerators {} }
+
+  denominator = common_denominator(triplets)
+  Input { operations: triplets.map(triplet => operation_of(triplet, denominator)), denominator }
+}
+
+fn parse_triplet(text: Str) -> Triplet {
+  [x, y, z] = text.split(',').list() else fail Mistake.not_a_triplet
+  triplet = [parse_coordinate(x), parse_coordinate(y), parse_coordinate(z)]
+  if exact.determinant(rotation_of(triplet)) is not 1 | -1 { fail Mistake.changes_volume }
+  triplet
+}
+
+fn parse_coordinate(text: Str) -> Coordinate {
+  var input = scan.new(text)
+  var coordinate = Coordinate { coefficients: exact.zero, constant: fraction(0, 1) }
+  var sign = parse_sign(edit input) else 1
+  loop {
+    coordinate.add_term(sign, edit input)
+    if input.skip_to_token() is none { return coordinate }
+    sign = parse_sign(edit input) else fail Mistake.bad_term
+  }
+}
+
+// Reads a term such as "x", "2y" or "1/2", whose sign has been read already.
+fn Coordinate.add_term(edit self, sign: Int, edit input: scan.Scanner) {
+  number = parse_number(edit input)
+  if input.eat(".") { fail Mistake.decimal }
+
+  for axis, name in coordinate_names {
+    if input.eat_token(name) {
+      @coefficients[axis] = exact.multiply_add(sign, number else 1, @coefficients[axis])
+      return
+    }
+  }
+
+  numerator = number else fail Mistake.bad_term
+  denominator = if input.eat_token("/") {
+    parse_number(edit input) else fail Mistake.bad_term
+  } else {
+    1
+  }
+
+  if denominator == 0 { fail Mistake.zero_divisor }
+  @constant = @constant.plus(fraction(sign * numerator, denominator))
+}
+
+fn parse_sign(edit input: scan.Scanner) -> Int? {
+  if input.eat_token("+") { 1 } else if input.eat_token("-") { -1 } else { none }
+}
+
+fn parse_number(edit input: scan.Scanner) -> Int? {
+  word = input.eat_word(digits)
+  if word.is_empty() { return none }
+  number = word.to_int() else fail exact.Overflow {}
+  number
+}
+
+fn fraction(numerator: Int, denominator: Int) -> Fraction {
+  common = numerator.gcd(denominator)
+  Fraction { numerator: numerator / common, denominator: denominator / common }
+}
+
+fn Fraction.plus(self, other: Fraction) -> Fraction {
+  common = least_common_multiple(@denominator, other.denominator)
+  fraction(exact.multiply_add(1, @over(common), other.over(common)), common)
+}
+
+// Returns the numerator that this fraction has over a multiple of its denominator.
+fn Fraction.over(self, denominator: Int) -> Int {
+  exact.multiply(@numerator, denominator / @denominator)
+}
+
+fn least_common_multiple(a: Int, b: Int) -> Int { exact.multiply(a / a.gcd(b), b) }
+
+fn common_denominator(triplets: [Triplet]) -> Int {
+  var common = 1
+  for triplet in triplets {
+    for coordinate in triplet {
+      common = least_common_multiple(common, coordinate.constant.denominator)
+    }
+  }
+
+  common
+}
+
+fn rotation_of(triplet: Triplet) -> Matrix {
+  [triplet[0].coefficients, triplet[1].coefficients, triplet[2].coefficients]
+}
+
+fn operation_of(triplet: Triplet, denominator: Int) -> Operation {
+  var translation = exact.zero
+  for axis, coordinate in triplet { translation[axis] = coordinate.constant.over(denominator) }
+  Operation { rotation: rotation_of(triplet), translation }
+}
+
+// Writes an operation as a triplet, such as "-y,x,z+1/2".
+pub fn operation_text(operation: Operation, denominator: Int) -> Text {
+  var parts = List<Text>()
+  for axis, row in operation.rotation {
+    var sum = sum_text(row, 1, coordinate_names)
+    append_term(edit sum, fraction(operation.translation[axis], denominator), "")
+    parts.push(sum)
+  }
+
+  parts.join(",")
+}
+
+// Writes three basis vectors, one for each row, such as "2a,a+b,c".
+pub fn basis_text(basis: Matrix, denominator: Int = 1) -> Text {
+  basis.map(vector => sum_text(vector, denominator, ["a", "b", "c"])).join(",")
+}
+
+fn sum_text(numerators: Vector, denominator: Int, names: [Str]) -> Text {
+  var sum = ""
+  for axis, name in names {
+    append_term(edit sum, fraction(numerators[axis], denominator), name)
+  }
+
+  sum
+}
+
+fn append_term(edit sum: Text, factor: Fraction, name: Str) {
+  if factor.numerator == 0 { return }
+  if factor.numerator < 0 { sum.add("-") } else if not sum.is_empty() { sum.add("+") }
+
+  size = factor.numerator.abs()
+  if factor.denominator > 1 {
+    sum.add("{size}/{factor.denominator}")
+  } else if size > 1 or name.is_empty() {
+    sum.add("{size}")
+  }
+
+  sum.add(name)
+}

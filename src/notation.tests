@@ -1,0 +1,36 @@
+fn rewritten(text: Str) -> Text {
+  input = parse(text)
+  input.operations.map(operation => operation_text(operation, input.denominator)).join("; ")
+}
+
+expect rewritten("-y,x-y,z+1/3") == "-y,x-y,z+1/3"
+expect rewritten(" 1/2 + X, -2x+Y , +z-2/8 ") == "x+1/2,-2x+y,z-1/4"
+expect rewritten("# P2/m\r\n-x,y,-z;; -x,-y,-z # a center\n\n") == "-x,y,-z; -x,-y,-z"
+expect rewritten("x+1/2+1/3,y+1,2z-z") == "x+5/6,y+1,z"
+expect parse("x+2/4,y,z; x,y+1/3,z").denominator == 6
+expect basis_text([[2, 0, 0], [1, 1, 0], [-2, 0, 4]], 2) == "a,1/2a+1/2b,-a+2c"
+
+expect parse("# nothing\n") fails NoGenerators {}
+expect parse("x,y,z\n x,y ") fails BadGenerator { line: 2, text: "x,y", mistake: :not_a_triplet }
+expect parse("x,y,z+0.333") fails BadGenerator { mistake: :decimal, .. }
+expect parse("x,y,z+1/0") fails BadGenerator { mistake: :zero_divisor, .. }
+expect parse(each("x,x,z", "2x,y,z")) fails BadGenerator { mistake: :changes_volume, .. }
+expect parse("x,y,z+1/99999999999999999999") fails exact.Overflow {}
+
+test "a coordinate that isn't a sum of terms is refused" {
+  coordinate = each("", "z+", "--z", "z z", "w", "1/2z", "z/2", "z+1/", "z+1 2", "é")
+  expect parse("x,y,{coordinate}") fails BadGenerator { mistake: :bad_term, .. }
+}
+
+test "what's written reads back the same" (shear: [i8; 3], shift: [i8; 3], denominator: u8) {
+  operation = Operation {
+    rotation: [[1, shear[0], shear[1]], [0, -1, shear[2]], [0, 0, 1]],
+    translation: [shift[0], shift[1], shift[2]],
+  }
+
+  input = parse(operation_text(operation, Int(denominator) + 1))
+  [read] = input.operations else panic("expected one operation")
+  expect read.rotation == operation.rotation
+  expect exact.scale(Int(denominator) + 1, read.translation)
+    == exact.scale(input.denominator, operation.translation)
+}
