@@ -1,0 +1,66 @@
+import ./exact { Matrix, Vector }
+
+// A lattice of translations. Its basis is in Hermite normal form, so equal lattices have equal
+// bases: the rows are (p, 0, 0), (s, q, 0) and (t, u, r), with 0 <= s, t < p and 0 <= u < q.
+pub type Lattice { pub readonly basis: Matrix }
+
+Lattice is Equal
+
+// Returns the lattice of the vectors whose coordinates are all multiples of `edge`.
+pub fn Lattice.multiples_of(edge: Int) -> Lattice {
+  require edge > 0
+
+  Lattice { basis: [[edge, 0, 0], [0, edge, 0], [0, 0, edge]] }
+}
+
+// Returns the volume of a primitive cell.
+pub fn Lattice.volume(self) -> Int {
+  exact.multiply(@basis[0][0], exact.multiply(@basis[1][1], @basis[2][2]))
+}
+
+// Returns the same vector for any two that differ by a vector of the lattice.
+pub fn Lattice.reduce(self, vector: Vector) -> Vector { reduce_first(@basis, 3, vector) }
+
+pub fn Lattice.has(self, vector: Vector) -> Bool { @reduce(vector) == exact.zero }
+
+// Returns how many of each basis vector add up to `vector`, or none if it isn't in the lattice.
+pub fn Lattice.coordinates(self, vector: Vector) -> Vector? {
+  var coordinates = exact.zero, rest = vector
+  for axis in reverse 0..3 {
+    coordinates[axis] = rest[axis] / @basis[axis][axis]
+    rest = exact.add_multiple(rest, -coordinates[axis], @basis[axis])
+  }
+
+  if rest == exact.zero { coordinates } else { none }
+}
+
+// Returns the vector that has these coordinates in the lattice's basis.
+pub fn Lattice.vector_at(self, coordinates: Vector) -> Vector {
+  exact.apply(exact.transpose(@basis), coordinates)
+}
+
+// Returns the smallest lattice that has both this one and `vector`.
+pub fn Lattice.including(self, vector: Vector) -> Lattice {
+  var basis = @basis, extra = @reduce(vector)
+  for axis in reverse 0..3 {
+    // This is Euclid's algorithm on one coordinate. Reducing the others keeps them small.
+    while extra[axis] != 0 {
+      swap(edit basis[axis], edit extra)
+      extra = reduce_first(basis, axis + 1, extra)
+    }
+  }
+
+  for axis in 1..3 { basis[axis] = reduce_first(basis, axis, basis[axis]) }
+  Lattice { basis }
+}
+
+// Subtracts multiples of a triangular basis's first `count` rows, until each of the vector's first
+// `count` coordinates is at least 0 and less than the diagonal's.
+fn reduce_first(basis: Matrix, count: Int, vector: Vector) -> Vector {
+  var rest = vector
+  for axis in reverse 0..count {
+    rest = exact.add_multiple(rest, -rest[axis].floor_div(basis[axis][axis]), basis[axis])
+  }
+
+  rest
+}
