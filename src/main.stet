@@ -2,6 +2,7 @@
 import cli
 import io
 import system
+import ./closure { Closure }
 import ./exact
 import ./notation
 
@@ -16,7 +17,7 @@ fn read_generators(file: cli.File?) -> notation.Input {
 
 fn run(options: Options) {
   input = read_generators(options.file)
-  for operation in input.operations {
+  for operation in Closure.of(input.generators).operations {
     Console.print(notation.operation_text(operation, input.denominator))
   }
 }
@@ -33,6 +34,8 @@ fn main() -> u8 {
       notation.BadGenerator(bad) =>
         report_error(1, "line {bad.line}: {bad.text}: {bad.mistake.message}")
       notation.NoGenerators(_) => report_error(1, "there are no generators; for P1, write x,y,z")
+      closure.InfinitePointGroup(_) =>
+        report_error(1, "not a space group, since the rotations generate an infinite point group")
       exact.Overflow(_) => report_error(1, "the numbers are too large for exact 64-bit arithmetic")
       io.Error(e) => report_error(2, "{e}")
     }

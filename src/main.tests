@@ -11,7 +11,7 @@ fn refusal(exit_code: u8, message: Str) -> CommandResult {
 
 test "generators come from a file or from standard input" with scenarios {
   with_tool(() => {
-    expect run_command("p21.txt") == CommandResult { stdout: "-x,y+1/2,-z\n" }
+    expect run_command("p21.txt") == CommandResult { stdout: "-x,y+1/2,-z\nx,y,z\n" }
     expect run_command("", input: "-x,1/2+y,-z") == run_command("p21.txt")
   })
 }
@@ -23,6 +23,8 @@ test "bad input is refused" with scenarios {
     expect run_command("", input: "") == refusal(1, "there are no generators; for P1, write x,y,z")
     expect run_command("", input: "x,y,z+99999999999999999999")
       == refusal(1, "the numbers are too large for exact 64-bit arithmetic")
+    expect run_command("", input: "x+y,y,z")
+      == refusal(1, "not a space group, since the rotations generate an infinite point group")
     expect run_command("missing") == refusal(2, "\"missing\": no such file or folder")
   })
 }

@@ -1,11 +1,13 @@
 // Reads and writes the notation of the International Tables, such as "-y,x-y,z+1/3".
 import scan
+import ./closure { Generators }
 import ./exact { Matrix, Vector }
+import ./lattice { Lattice }
 import ./operation { Operation }
 
-// The generators that the user listed. `denominator` is the least common denominator of their
-// translations, which is the same for all the sets of generators of one group.
-pub data Input { operations: List<Operation>, denominator: Int }
+// The generators that the user listed, and the cell's edges. `denominator` is the least common
+// denominator of their translations, which is the same for all the sets of generators of one group.
+pub data Input { generators: Generators, denominator: Int }
 
 pub table Mistake | message: Str {
   not_a_triplet   | "expected three coordinates, as in -y,x,z+1/2"
@@ -46,7 +48,11 @@ pub fn parse(text: Str) -> Input {
   if triplets.is_empty() { fail NoGenerators {} }
 
   denominator = common_denominator(triplets)
-  Input { operations: triplets.map(triplet => operation_of(triplet, denominator)), denominator }
+  operations = triplets.map(triplet => operation_of(triplet, denominator))
+  Input {
+    generators: Generators { lattice: Lattice.multiples_of(denominator), operations },
+    denominator,
+  }
 }
 
 fn parse_triplet(text: Str) -> Triplet {

@@ -1,6 +1,8 @@
 fn rewritten(text: Str) -> Text {
   input = parse(text)
-  input.operations.map(operation => operation_text(operation, input.denominator)).join("; ")
+  input.generators.operations
+    .map(operation => operation_text(operation, input.denominator))
+    .join("; ")
 }
 
 expect rewritten("-y,x-y,z+1/3") == "-y,x-y,z+1/3"
@@ -29,7 +31,7 @@ test "what's written reads back the same" (shear: [i8; 3], shift: [i8; 3], denom
   }
 
   input = parse(operation_text(operation, Int(denominator) + 1))
-  [read] = input.operations else panic("expected one operation")
+  [read] = input.generators.operations else panic("expected one operation")
   expect read.rotation == operation.rotation
   expect exact.scale(Int(denominator) + 1, read.translation)
     == exact.scale(input.denominator, operation.translation)
