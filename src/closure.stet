@@ -2,6 +2,7 @@
 import ./exact { Matrix, Vector }
 import ./lattice { Lattice }
 import ./operation { Operation }
+import ./point_group
 
 // The order of m-3m. No finite group of integer matrices in three dimensions is larger.
 const max_order = 48
@@ -90,4 +91,19 @@ pub fn Closure.has(self, operation: Operation) -> Bool {
 pub fn Closure.has_all(self, generators: Generators) -> Bool {
   generators.lattice.basis.all(vector => @lattice.has(vector))
     and generators.operations.all(operation => @has(operation))
+}
+
+// Returns the group's canonical generators: its lattice, and its operations for the point group's
+// canonical generators. All sets of generators of one group lead to the same ones.
+pub fn Closure.key(self) -> Generators {
+  @generators_over(point_group.canonical_generators(@rotations()))
+}
+
+// Returns generators for the subgroup that has the whole lattice, and the point group that some of
+// this group's rotations generate.
+pub fn Closure.generators_over(self, rotations: [Matrix]) -> Generators {
+  operations = rotations.map(
+    rotation => @operation_with(rotation) else panic("the rotation is one of the group's")
+  )
+  Generators { lattice: @lattice, operations }
 }

@@ -1,4 +1,5 @@
-import ./examples { Example, closure_of }
+import random
+import ./examples { Drawn, Example, closure_of }
 import ./notation
 
 test "the examples have the orders that the International Tables give" {
@@ -38,4 +39,41 @@ test "a group doesn't have another's operations" {
 test "rotations that have no end of products are refused" {
   text = each("x+y,y,z", "2x+y,x+y,z", "-y,x,z; -y,x-y,z", "1000000x+999999y,x+y,z")
   expect closure_of(text) fails InfinitePointGroup {}
+}
+
+// The denominator is the key's unit of length.
+fn key_of(text: Str) -> (Generators, Int) {
+  (closure_of(text).key(), notation.parse(text).denominator)
+}
+
+test "different generators of one group have one key" {
+  expect key_of("-x,y+1/2,-z+1/2; -x,-y,-z") == key_of("x+1,-y-1/2,z+1/2; x,y,z; -x,y+2/4,-z+1/2")
+  expect key_of("-y,x,z+1/4") == key_of("y,-x,z+3/4")
+  expect key_of("-y,x,z+1/4") != key_of("-y,x,z+3/4")
+}
+
+test "the key doesn't depend on the generators' order or on repeats" (drawn: Drawn, seed: u8) {
+  var triplets = drawn.triplets() + drawn.triplets(), rng = random.new(seed)
+  rng.shuffle(edit triplets)
+  expect key_of(triplets.join("\n")) == key_of(drawn.text())
+}
+
+test "the key is the same when all of a group's operations are listed" (drawn: Drawn) {
+  input = notation.parse(drawn.text())
+  group = Closure.of(input.generators)
+  centerings =
+    group.lattice.basis.map(translation => Operation { rotation: exact.identity, translation })
+  listed = group.operations.map(
+    operation => notation.operation_text(
+      operation.shifted(group.lattice.vector_at([3, -1, 2])),
+      input.denominator,
+    )
+  )
+  translations = centerings.map(operation => notation.operation_text(operation, input.denominator))
+  expect key_of((listed + translations).join("\n")) == key_of(drawn.text())
+}
+
+test "a key gives its own group back, so no other group has it" (drawn: Drawn) {
+  group = closure_of(drawn.text())
+  expect Closure.of(group.key()) == group
 }

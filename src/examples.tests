@@ -1,6 +1,7 @@
 // Space groups for the other modules' tests, in the settings of the International Tables.
 import ./closure { Closure }
 import ./notation
+import ./operation { Operation }
 
 pub table Example | order: Int | generators: Str {
   p1              | 1          | "x,y,z"
@@ -25,3 +26,24 @@ pub table Example | order: Int | generators: Str {
 pub fn closure_of(text: Str) -> Closure { Closure.of(notation.parse(text).generators) }
 
 pub fn Example.closure(self) -> Closure { closure_of(@generators) }
+
+// Picks one of a holohedry's rotations, and a translation in halves of the cell's edges.
+pub data Pick { rotation: u8, halves: [Bool; 3] }
+
+// Generators for some space group, which may be centered, and needn't be in a standard setting.
+pub data Drawn { is_hexagonal: Bool, first: Pick, second: Pick?, third: Pick? }
+
+pub fn Drawn.triplets(self) -> List<Text> {
+  rotations = (if @is_hexagonal { Example.p6_mmm } else { Example.pm_3m }).closure().rotations()
+  [some(@first), @second, @third].filter_map(pick => pick).map(pick => {
+    shift = pick.halves.map(is_shifted => if is_shifted { 1 } else { 0 })
+    operation = Operation {
+      rotation: rotations[Int(pick.rotation) % rotations.size],
+      translation: [shift[0], shift[1], shift[2]],
+    }
+
+    notation.operation_text(operation, 2)
+  })
+}
+
+pub fn Drawn.text(self) -> Text { @triplets().join("; ") }

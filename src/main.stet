@@ -17,7 +17,7 @@ fn read_generators(file: cli.File?) -> notation.Input {
 
 fn run(options: Options) {
   input = read_generators(options.file)
-  for operation in Closure.of(input.generators).operations {
+  for operation in Closure.of(input.generators).key().operations {
     Console.print(notation.operation_text(operation, input.denominator))
   }
 }

@@ -11,7 +11,7 @@ fn refusal(exit_code: u8, message: Str) -> CommandResult {
 
 test "generators come from a file or from standard input" with scenarios {
   with_tool(() => {
-    expect run_command("p21.txt") == CommandResult { stdout: "-x,y+1/2,-z\nx,y,z\n" }
+    expect run_command("p21.txt") == CommandResult { stdout: "-x,y+1/2,-z\n" }
     expect run_command("", input: "-x,1/2+y,-z") == run_command("p21.txt")
   })
 }

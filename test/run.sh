@@ -19,7 +19,7 @@ expect_text() {
 }
 
 echo '-x, 1/2+y, -z' > in
-printf '%s\n' '-x,y+1/2,-z' 'x,y,z' > expected
+echo '-x,y+1/2,-z' > expected
 expect_exit 0 "$PROGRAM" in
 diff expected out
 

@@ -1,0 +1,94 @@
+// Finite groups of integer matrices.
+import ./exact { Matrix }
+
+// Returns generators that depend only on which rotations the group has. It goes through them in a
+// fixed order, and keeps each one that the earlier ones don't generate.
+pub fn canonical_generators(rotations: [Matrix]) -> List<Matrix> {
+  ranked = rotations.map(rotation => (rank(rotation), rotation)).sorted()
+  var generators = List<Matrix>(), reached = generated_by([])
+  for (_, rotation) in ranked {
+    if reached.has(rotation) { continue }
+    generators.push(rotation)
+    reached = generated_by(generators)
+  }
+
+  generators
+}
+
+// Any fixed order would do. This one gives familiar generators: the main axis first, then the other
+// proper rotations, then the inversion, and then mirrors and rotoinversions.
+fn rank(rotation: Matrix) -> Int {
+  if is_proper(rotation) { -fold(rotation) } else { fold(rotation) }
+}
+
+fn generated_by(generators: [Matrix]) -> Set<Matrix> {
+  var found = Set.of([exact.identity]), pending: List<Matrix> = [exact.identity]
+  while pending.pop() is some(known) {
+    for generator in generators {
+      product = exact.product(known, generator)
+      if found.has(product) { continue }
+      found.add(product)
+      pending.push(product)
+    }
+  }
+
+  found
+}
+
+fn is_proper(rotation: Matrix) -> Bool { exact.determinant(rotation) == 1 }
+
+// Returns n for an n-fold rotation or rotoinversion. A mirror is a twofold rotoinversion.
+fn fold(rotation: Matrix) -> Int {
+  match exact.trace_of(rotation) * exact.determinant(rotation) {
+    3 => 1
+    -1 => 2
+    0 => 3
+    1 => 4
+    2 => 6
+    else => panic("a matrix of a finite group has one of five traces")
+  }
+}
+
+// Returns the Hermann-Mauguin symbol of the group's crystal class.
+pub fn crystal_class(rotations: [Matrix]) -> Str {
+  highest_fold = rotations.map(fold).max() else panic("a group has the identity")
+  mirrors = rotations.count(rotation => not is_proper(rotation) and fold(rotation) == 2)
+  class_with(highest_fold, rotations.size, rotations.count(is_proper), mirrors)
+    else panic("a finite group of integer matrices is in one of the 32 classes")
+}
+
+table class_with(highest_fold: Int, order: Int, proper_rotations: Int, mirrors: Int) -> Str? {
+  1 | 1  | 1  | 0 => "1"
+  1 | 2  | 1  | 0 => "-1"
+  2 | 2  | 2  | 0 => "2"
+  2 | 2  | 1  | 1 => "m"
+  2 | 4  | 2  | 1 => "2/m"
+  2 | 4  | 4  | 0 => "222"
+  2 | 4  | 2  | 2 => "mm2"
+  2 | 8  | 4  | 3 => "mmm"
+  4 | 4  | 4  | 0 => "4"
+  4 | 4  | 2  | 0 => "-4"
+  4 | 8  | 4  | 1 => "4/m"
+  4 | 8  | 8  | 0 => "422"
+  4 | 8  | 4  | 4 => "4mm"
+  4 | 8  | 4  | 2 => "-42m"
+  4 | 16 | 8  | 5 => "4/mmm"
+  3 | 3  | 3  | 0 => "3"
+  3 | 6  | 3  | 0 => "-3"
+  3 | 6  | 6  | 0 => "32"
+  3 | 6  | 3  | 3 => "3m"
+  3 | 12 | 6  | 3 => "-3m"
+  6 | 6  | 6  | 0 => "6"
+  6 | 6  | 3  | 1 => "-6"
+  6 | 12 | 6  | 1 => "6/m"
+  6 | 12 | 12 | 0 => "622"
+  6 | 12 | 6  | 6 => "6mm"
+  6 | 12 | 6  | 4 => "-6m2"
+  6 | 24 | 12 | 7 => "6/mmm"
+  3 | 12 | 12 | 0 => "23"
+  3 | 24 | 12 | 3 => "m-3"
+  4 | 24 | 24 | 0 => "432"
+  4 | 24 | 12 | 6 => "-43m"
+  4 | 48 | 24 | 9 => "m-3m"
+  _ | _  | _  | _ => none
+}
