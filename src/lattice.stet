@@ -13,8 +13,13 @@ pub fn Lattice.multiples_of(edge: Int) -> Lattice {
   Lattice { basis: [[edge, 0, 0], [0, edge, 0], [0, 0, edge]] }
 }
 
+// The determinant of a triangular matrix is the product of its diagonal.
+pub spec fn Lattice.exact_volume(self) -> Int { @basis[0][0] * @basis[1][1] * @basis[2][2] }
+
 // Returns the volume of a primitive cell.
 pub fn Lattice.volume(self) -> Int {
+  claim if succeeds { result == @exact_volume() }
+
   exact.multiply(@basis[0][0], exact.multiply(@basis[1][1], @basis[2][2]))
 }
 

@@ -1,0 +1,69 @@
+// A chain can only grow by a step that agrees with its closure, whatever code proposed the step.
+import ./closure { Closure }
+import ./exact
+import ./step { Step }
+
+// Steps that lead from the group `top` down to the group `last`.
+pub type Chain {
+  pub readonly top: Frozen<Closure>,
+  pub readonly last: Frozen<Closure>,
+  pub readonly step_indexes: List<Int>,
+  pub readonly index: Int,
+}
+  claim @index == product_of(@step_indexes)
+  claim is_index(@index, @top, @last)
+
+pub table Rejection | message: Str {
+  wrong_order       | "its closure has the wrong number of operations"
+  wrong_cell        | "its closure has the wrong cell volume"
+  not_a_subgroup    | "it doesn't lead to a subgroup"
+}
+
+spec fn product_of(factors: [Int]) -> Int {
+  last = factors.last() else return 1
+  product_of(factors[..factors.size - 1]) * last
+}
+
+// A subgroup's index is how many times fewer operations it has in the same volume.
+spec fn is_index(index: Int, group: Closure, subgroup: Closure) -> Bool {
+  index * subgroup.operations.size * group.lattice.exact_volume()
+    == group.operations.size * subgroup.lattice.exact_volume()
+}
+
+pub fn Chain.starting_at(top: Frozen<Closure>) -> Chain {
+  Chain { top, last: top, step_indexes: [], index: 1 }
+}
+
+pub fn Chain.depth(self) -> Int { @step_indexes.size }
+
+// Returns the chain with one more step. `subgroup` is the closure of that step's generators.
+pub fn Chain.extended(self, step: Step, subgroup: Frozen<Closure>) -> Chain {
+  claim if succeeds {
+    @last.operations.size == step.point_ratio * subgroup.operations.size
+      and subgroup.lattice.exact_volume() == step.enlargement * @last.lattice.exact_volume()
+      and is_index(step.index, @last, subgroup)
+  }
+
+  claim if succeeds {
+    result.top == @top
+      and result.last == subgroup
+      and result.step_indexes == @step_indexes + [step.index]
+  }
+
+  if @last.order() != exact.multiply(step.point_ratio, subgroup.order()) {
+    fail Rejection.wrong_order
+  }
+
+  if subgroup.lattice.volume() != exact.multiply(step.enlargement, @last.lattice.volume()) {
+    fail Rejection.wrong_cell
+  }
+
+  if not @last.has_all(step.subgroup) { fail Rejection.not_a_subgroup }
+
+  Chain {
+    top: @top,
+    last: subgroup,
+    step_indexes: @step_indexes + [step.index],
+    index: exact.multiply(@index, step.index),
+  }
+}
