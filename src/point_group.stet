@@ -1,6 +1,50 @@
 // Finite groups of integer matrices.
 import ./exact { Matrix }
 
+// A subgroup of a point group, with its canonical generators.
+pub data Subgroup { generators: List<Matrix>, rotations: Set<Matrix> }
+
+// The maximal subgroups of one point group and of each of its subgroups, by canonical generators.
+// There are at most 98 of those, and a descent meets no other point groups.
+pub type Catalog { maximal: Map<List<Matrix>, List<Subgroup>> }
+
+pub fn Catalog.of(rotations: [Matrix]) -> Catalog {
+  subgroups =
+    all_subgroups(rotations).sorted_by(group => (-group.rotations.size, group.generators[..]))
+  Catalog { maximal: Map.of(subgroups, group => (group.generators, maximal_in(group, subgroups))) }
+}
+
+// Returns the maximal subgroups of the group that has these canonical generators, largest first.
+pub fn Catalog.maximal_subgroups(self, generators: [Matrix]) -> [Subgroup] {
+  @maximal.get(generators) else panic("the catalog has every subgroup of the first point group")
+}
+
+// Every subgroup but the trivial one is a smaller subgroup with one more generator.
+fn all_subgroups(rotations: [Matrix]) -> List<Subgroup> {
+  var found: List<Subgroup> = [Subgroup { generators: [], rotations: generated_by([]) }], done = 0
+  while done < found.size {
+    smaller = found[done]
+    for rotation in rotations {
+      larger = generated_by(copy smaller.generators + [rotation])
+      if found.any(known => known.rotations == larger) { continue }
+      found.push(Subgroup { generators: canonical_generators(larger.keys()), rotations: larger })
+    }
+
+    done += 1
+  }
+
+  found
+}
+
+fn maximal_in(group: Subgroup, subgroups: [Subgroup]) -> List<Subgroup> {
+  below = subgroups.filter(subgroup => subgroup.is_below(group))
+  below.filter(subgroup => not below.any(other => subgroup.is_below(other)))
+}
+
+fn Subgroup.is_below(self, other: Subgroup) -> Bool {
+  @rotations.size < other.rotations.size and other.rotations.has_all(@rotations)
+}
+
 // Returns generators that depend only on which rotations the group has. It goes through them in a
 // fixed order, and keeps each one that the earlier ones don't generate.
 pub fn canonical_generators(rotations: [Matrix]) -> List<Matrix> {

@@ -46,3 +46,8 @@ test "the canonical generators generate the group, whatever order it's listed in
   expect generated_by(generators) == Set.of(rotations)
   expect canonical_generators(rotations.reversed()) == generators
 }
+
+test "the two largest point groups have the known numbers of subgroups" {
+  expect all_subgroups(closure_of(Class.oh.generators).rotations()).size == 98
+  expect all_subgroups(closure_of(Class.d6h.generators).rotations()).size == 54
+}

@@ -1,0 +1,36 @@
+import ./examples { Drawn, Example, closure_of }
+import ./step { Kind }
+
+fn steps_from(group: Closure, max_index: Int) -> List<Step> {
+  var steps = List<Step>()
+  each_step(group, group.key(), Catalog.of(group.rotations()), max_index, step => steps.push(step))
+  steps
+}
+
+// Counts the steps of one kind by their index, as in "3 of 2, 1 of 3".
+fn census(example: Example, kind: Kind, max_index: Int) -> Text {
+  var counts = Map<Int, Int>()
+  for step in steps_from(example.closure(), max_index) {
+    if step.kind == kind { counts.increment(step.index) }
+  }
+
+  counts.map((index, count) => "{count} of {index}").join(", ")
+}
+
+test "the numbers of translationengleiche subgroups are the known ones" {
+  expect census(:p1, :translationengleiche, 4) == ""
+  expect census(:p21_c, :translationengleiche, 4) == "3 of 2"
+  expect census(:pnma, :translationengleiche, 4) == "7 of 2"
+  expect census(:p41, :translationengleiche, 4) == "1 of 2"
+  expect census(:r_3c, :translationengleiche, 4) == "3 of 2, 3 of 3"
+  expect census(:p63_mmc, :translationengleiche, 4) == "7 of 2, 3 of 3"
+  expect census(:p23, :translationengleiche, 4) == "1 of 3, 4 of 4"
+  expect census(:fd_3m, :translationengleiche, 4) == "3 of 2, 3 of 3, 4 of 4"
+  expect census(:fd_3m, :translationengleiche, 3) == "3 of 2, 3 of 3"
+}
+
+test "each step has its subgroup's canonical generators" (drawn: Drawn) {
+  for step in steps_from(closure_of(drawn.text()), 9) {
+    expect Closure.of(step.subgroup).key() == step.subgroup
+  }
+}
