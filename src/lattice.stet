@@ -39,6 +39,13 @@ pub fn Lattice.coordinates(self, vector: Vector) -> Vector? {
   if rest == exact.zero { coordinates } else { none }
 }
 
+// Returns the coordinates of another lattice's basis vectors, one for each row, or none if that
+// lattice isn't inside this one.
+pub fn Lattice.transformation_to(self, sublattice: Lattice) -> Matrix? {
+  [a, b, c] = sublattice.basis
+  [try @coordinates(a), try @coordinates(b), try @coordinates(c)]
+}
+
 // Returns the vector that has these coordinates in the lattice's basis.
 pub fn Lattice.vector_at(self, coordinates: Vector) -> Vector {
   exact.apply(exact.transpose(@basis), coordinates)

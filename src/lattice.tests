@@ -34,6 +34,8 @@ test "a face-centered lattice has a quarter of the volume" {
   expect lattice.volume() == 2
   expect lattice.coordinates([0, 1, 1]) == [-1, 1, 1]
   expect lattice.coordinates([1, 1, 1]) is none
+  expect lattice.transformation_to(Lattice.multiples_of(2)) == [[1, 0, 0], [-1, 2, 0], [-1, 0, 2]]
+  expect Lattice.multiples_of(2).transformation_to(lattice) is none
 }
 
 test "a lattice has just the sums of its vectors" (

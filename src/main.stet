@@ -1,15 +1,31 @@
-// subgroups [FILE]
+// subgroups [--depth N] [--index N] [FILE]
 import cli
 import io
 import system
-import ./closure { Closure }
+import ./chain
+import ./closure
+import ./descent { Limits, Positive }
 import ./exact
 import ./notation
+import ./tree
 
-// Reads a space group's generators, such as -y,x,z+1/2, from FILE or standard input.
-data Options { file: cli.File? }
+// Prints a tree of a space group's maximal subgroups. It reads the group's generators, such as
+// -y,x,z+1/2, from FILE or standard input. With neither --depth nor --index, the depth is 1.
+data Options {
+  file: cli.File?,
+  depth: Positive?,  // stop after N steps; without --index, take only steps of index 4 or less
+  index: Positive?,  // stop at a total index of N
+}
 
-Options is cli.Cli { file as "FILE" }
+Options is cli.Cli { file as "FILE", depth as "-d --depth", index as "-i --index" }
+
+fn Options.limits(self) -> Limits {
+  match (@depth, @index) {
+    (some(depth), some(index)) => :both(depth, index)
+    (none, some(index)) => :index(index)
+    (depth, none) => :depth(depth else 1)
+  }
+}
 
 fn read_generators(file: cli.File?) -> notation.Input {
   notation.parse(io.reader_or_stdin(file?.path()).read_all().utf8_lossy())
@@ -17,9 +33,7 @@ fn read_generators(file: cli.File?) -> notation.Input {
 
 fn run(options: Options) {
   input = read_generators(options.file)
-  for operation in Closure.of(input.generators).key().operations {
-    Console.print(notation.operation_text(operation, input.denominator))
-  }
+  io.with_stdout(add => tree.draw(input, options.limits(), line => add("{line}\n")))
 }
 
 // Prints the message on standard error, with any control characters escaped, and returns the code.
@@ -38,6 +52,8 @@ fn main() -> u8 {
         report_error(1, "not a space group, since the rotations generate an infinite point group")
       exact.Overflow(_) => report_error(1, "the numbers are too large for exact 64-bit arithmetic")
       io.Error(e) => report_error(2, "{e}")
+      chain.Rejection(rejection) =>
+        report_error(3, "a step was rejected, since {rejection.message}; this is a bug")
     }
   }
 

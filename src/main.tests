@@ -11,7 +11,13 @@ fn refusal(exit_code: u8, message: Str) -> CommandResult {
 
 test "generators come from a file or from standard input" with scenarios {
   with_tool(() => {
-    expect run_command("p21.txt") == CommandResult { stdout: "-x,y+1/2,-z\n" }
+    tree = """
+      Maximal subgroups to depth 1, by steps of index 4 or less
+      class 2      cell a,b,c  generators -x,y+1/2,-z
+      └─ t index 2  total 2  class 1      basis a,b,c  cell a,b,c  generators x,y,z
+
+      """
+    expect run_command("p21.txt") == CommandResult { stdout: tree }
     expect run_command("", input: "-x,1/2+y,-z") == run_command("p21.txt")
   })
 }
@@ -25,6 +31,7 @@ test "bad input is refused" with scenarios {
       == refusal(1, "the numbers are too large for exact 64-bit arithmetic")
     expect run_command("", input: "x+y,y,z")
       == refusal(1, "not a space group, since the rotations generate an infinite point group")
+    expect run_command("p21.txt --depth 0") == refusal(2, "--depth must be at least 1 (see --help)")
     expect run_command("missing") == refusal(2, "\"missing\": no such file or folder")
   })
 }

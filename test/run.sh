@@ -19,9 +19,8 @@ expect_text() {
 }
 
 echo '-x, 1/2+y, -z' > in
-echo '-x,y+1/2,-z' > expected
 expect_exit 0 "$PROGRAM" in
-diff expected out
+expect_text out 't index 2  total 2  class 1 '
 
 expect_exit 2 "$PROGRAM" missing
 expect_text err 'no such file or folder'

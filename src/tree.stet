@@ -1,0 +1,55 @@
+// Draws a descent as lines of text.
+import ./chain { Chain }
+import ./closure { Closure, Generators }
+import ./descent { Descent, Limits, Node }
+import ./notation { Input }
+import ./point_group
+
+// Passes each line to `print` as soon as it's known.
+pub fn draw<E>(input: Input, limits: Limits, print: fn(Str) fails E) {
+  top = Frozen.of(Closure.of(input.generators))
+  key = top.key()
+  search = Descent.new(top, limits)
+  print(heading(limits))
+  print("{class_text(top)}  {group_text(key, input.denominator)}")
+
+  var margin = List<Text>()
+  search.walk(Chain.starting_at(top), key, node => {
+    margin.truncate(node.chain.depth() - 1)
+    branch = if node.is_last_child { "└─ " } else { "├─ " }
+    print("{margin.join("")}{branch}{node_text(node, input.denominator)}")
+    margin.push(if node.is_last_child { "   " } else { "│  " })
+  })
+}
+
+fn heading(limits: Limits) -> Text {
+  "Maximal subgroups " + match limits {
+    :depth(depth) => "to depth {depth}, by steps of index {descent.usual_step_index} or less"
+    :index(index) => "to total index {index}"
+    :both(depth, index) => "to depth {depth} and total index {index}"
+  }
+}
+
+fn node_text(node: Node, denominator: Int) -> Text {
+  basis = node.parent.lattice.transformation_to(node.chain.last.lattice)
+    else panic("a chain only steps to a subgroup")
+  columns: [Text; 5] = [
+    "{node.step.kind.letter} index {node.step.index}",
+    "total {node.chain.index}",
+    class_text(node.chain.last),
+    "basis {notation.basis_text(basis)}",
+    group_text(node.step.subgroup, denominator),
+  ]
+
+  columns.join("  ")
+}
+
+fn class_text(group: Closure) -> Text {
+  "class {point_group.crystal_class(group.rotations()).pad_end("4/mmm".size)}"
+}
+
+fn group_text(key: Generators, denominator: Int) -> Text {
+  triplets = key.operations.map(operation => notation.operation_text(operation, denominator))
+  generators = if triplets.is_empty() { "x,y,z" } else { triplets.join("; ") }
+  "cell {notation.basis_text(key.lattice.basis, denominator)}  generators {generators}"
+}
