@@ -13,6 +13,13 @@ pub fn Lattice.multiples_of(edge: Int) -> Lattice {
   Lattice { basis: [[edge, 0, 0], [0, edge, 0], [0, 0, edge]] }
 }
 
+pub fn Lattice.scaled(self, factor: Int) -> Lattice {
+  require factor > 0
+
+  [a, b, c] = @basis
+  Lattice { basis: [exact.scale(factor, a), exact.scale(factor, b), exact.scale(factor, c)] }
+}
+
 // The determinant of a triangular matrix is the product of its diagonal.
 pub spec fn Lattice.exact_volume(self) -> Int { @basis[0][0] * @basis[1][1] * @basis[2][2] }
 
@@ -39,11 +46,14 @@ pub fn Lattice.coordinates(self, vector: Vector) -> Vector? {
   if rest == exact.zero { coordinates } else { none }
 }
 
-// Returns the coordinates of another lattice's basis vectors, one for each row, or none if that
-// lattice isn't inside this one.
+// Returns the coordinates of each row, or none unless they're all in the lattice.
+pub fn Lattice.coordinates_of_rows(self, rows: Matrix) -> Matrix? {
+  [try @coordinates(rows[0]), try @coordinates(rows[1]), try @coordinates(rows[2])]
+}
+
+// Returns another lattice's basis in terms of this one's, or none if it isn't inside this one.
 pub fn Lattice.transformation_to(self, sublattice: Lattice) -> Matrix? {
-  [a, b, c] = sublattice.basis
-  [try @coordinates(a), try @coordinates(b), try @coordinates(c)]
+  @coordinates_of_rows(sublattice.basis)
 }
 
 // Returns the vector that has these coordinates in the lattice's basis.
