@@ -2,7 +2,7 @@
 import server/scenarios { CommandResult, run_command }
 
 fn with_tool(scene: fn()) {
-  scenarios.run(main, autostart: false, files: [("p21.txt", "-x, y+1/2, -z\n")], scene)
+  scenarios.run(main, autostart: false, files: [("p41.txt", "-y, x, z+1/4\n")], scene)
 }
 
 fn refusal(exit_code: u8, message: Str) -> CommandResult {
@@ -13,12 +13,38 @@ test "generators come from a file or from standard input" with scenarios {
   with_tool(() => {
     tree = """
       Maximal subgroups to depth 1, by steps of index 4 or less
-      class 2      cell a,b,c  generators -x,y+1/2,-z
-      └─ t index 2  total 2  class 1      basis a,b,c  cell a,b,c  generators x,y,z
+      class 4      cell a,b,c  generators -y,x,z+1/4
+      ├─ t index 2  total 2  class 2      basis a,b,c  cell a,b,c  generators -x,-y,z+1/2
+      ├─ k index 2  total 2  class 4      basis 2a,a+b,c  cell 2a,a+b,c  generators -y,x,z+1/4
+      ├─ k index 2  total 2  class 4      basis 2a,a+b,c  cell 2a,a+b,c  generators -y+1,x,z+1/4
+      └─ k index 3  total 3  class 4      basis a,b,3c  cell a,b,3c  generators -y,x,z+9/4
 
       """
-    expect run_command("p21.txt") == CommandResult { stdout: tree }
-    expect run_command("", input: "-x,1/2+y,-z") == run_command("p21.txt")
+    expect run_command("p41.txt") == CommandResult { stdout: tree }
+    expect run_command("", input: "y,-x,3/4+z; -x,-y,z+1/2") == run_command("p41.txt")
+  })
+}
+
+// R3 has one step to each of P3, P3_1 and P3_2, which undo its centering.
+test "a basis is in terms of the parent's, and a cell in terms of the input's" with scenarios {
+  with_tool(() => {
+    tree = """
+      Maximal subgroups to depth 2 and total index 4
+      class 3      cell a,b,2/3a+1/3b+1/3c  generators -x+y,-x,z
+      ├─ t index 3  total 3  class 1      basis a,b,c  cell a,b,2/3a+1/3b+1/3c  generators x,y,z
+      ├─ k index 2  total 2  class 3      basis a,b,-a+2c  cell a,b,1/3a+2/3b+2/3c  generators -x+y,-x,z
+      │  └─ k index 2  total 4  class 3      basis a,b,-b+2c  cell a,b,2/3a+1/3b+4/3c  generators -x+y,-x,z
+      ├─ k index 3  total 3  class 3      basis a,b,-2a-b+3c  cell a,b,c  generators -x+y,-x,z
+      ├─ k index 3  total 3  class 3      basis a,b,-2a-b+3c  cell a,b,c  generators -x+y+2/3,-x+1/3,z+1/3
+      ├─ k index 3  total 3  class 3      basis a,b,-2a-b+3c  cell a,b,c  generators -x+y+1/3,-x+2/3,z+2/3
+      ├─ k index 4  total 4  class 3      basis 2a,2b,b+c  cell 2a,2b,2/3a+4/3b+1/3c  generators -x+y,-x,z
+      ├─ k index 4  total 4  class 3      basis 2a,2b,b+c  cell 2a,2b,2/3a+4/3b+1/3c  generators -x+y,-x+1,z
+      ├─ k index 4  total 4  class 3      basis 2a,2b,b+c  cell 2a,2b,2/3a+4/3b+1/3c  generators -x+y+1,-x,z
+      └─ k index 4  total 4  class 3      basis 2a,2b,b+c  cell 2a,2b,2/3a+4/3b+1/3c  generators -x+y+1,-x+1,z
+
+      """
+    expect run_command("-d 2 -i 4", input: "-y,x-y,z; x+2/3,y+1/3,z+1/3")
+      == CommandResult { stdout: tree }
   })
 }
 
@@ -31,7 +57,7 @@ test "bad input is refused" with scenarios {
       == refusal(1, "the numbers are too large for exact 64-bit arithmetic")
     expect run_command("", input: "x+y,y,z")
       == refusal(1, "not a space group, since the rotations generate an infinite point group")
-    expect run_command("p21.txt --depth 0") == refusal(2, "--depth must be at least 1 (see --help)")
+    expect run_command("p41.txt --depth 0") == refusal(2, "--depth must be at least 1 (see --help)")
     expect run_command("missing") == refusal(2, "\"missing\": no such file or folder")
   })
 }
