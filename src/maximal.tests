@@ -1,4 +1,8 @@
 import ./examples { Drawn, Example, closure_of }
+import ./exact
+import ./notation
+import ./operation { Operation }
+import ./search { FiniteGroup }
 import ./step { Kind }
 
 fn steps_from(group: Closure, max_index: Int) -> List<Step> {
@@ -46,4 +50,47 @@ test "each step has its subgroup's canonical generators" (drawn: Drawn) {
   for step in steps_from(closure_of(drawn.text()), 9) {
     expect Closure.of(step.subgroup).key() == step.subgroup
   }
+}
+
+fn listed(generators: Generators) -> List<Operation> {
+  generators.operations + generators.lattice.basis.map(translation => Operation {
+    rotation: exact.identity,
+    translation,
+  })
+}
+
+// Compares the steps of some indexes with the model's, among the subgroups that keep the
+// translations by `cells` whole cells. A maximal subgroup whose index is a power of a prime p keeps
+// those by p cells.
+fn expect_same_as_search(text: Str, cells: Int, indexes: [Int]) {
+  input = notation.parse(text)
+  period = cells * input.denominator
+  whole = FiniteGroup.of(listed(input.generators), period)
+  steps = steps_from(Closure.of(input.generators), 5)
+  for index in indexes {
+    found = steps
+      .filter(step => step.index == index)
+      .map(step => Set.of(FiniteGroup.of(listed(step.subgroup), period).elements))
+    expected = whole.maximal_subgroups(index)
+    expect found.size == expected.size
+    expect expected.all(subgroup => found.has(subgroup))
+  }
+}
+
+test "the examples' subgroups are those that a search finds" {
+  set_time_limit(120s)
+  text = each(Example.all).generators
+  expect_same_as_search(text, 2, [2, 4])
+  expect_same_as_search(text, 3, [3])
+}
+
+test "subgroups of index 5 are those that a search finds" {
+  set_time_limit(120s)
+  expect_same_as_search(each(Example.p4, Example.p41, Example.p3, Example.p21_c).generators, 5, [5])
+}
+
+test "any group's subgroups are those that a search finds" (drawn: Drawn) {
+  set_time_limit(120s)
+  expect_same_as_search(drawn.text(), 2, [2, 4])
+  expect_same_as_search(drawn.text(), 3, [3])
 }
