@@ -1,5 +1,6 @@
 // Walks the tree of maximal subgroups. It only holds the chain that it's on, since the tree can be
 // far larger than memory.
+import ./cache { Cache }
 import ./chain { Chain }
 import ./closure { Closure, Generators }
 import ./maximal
@@ -35,25 +36,34 @@ pub fn Descent.new(group: Closure, limits: Limits) -> Descent {
 
 // Visits each subgroup below the end of the chain, before its own subgroups. `key` is the canonical
 // generators of the chain's last group.
-pub fn Descent.walk<E>(self, chain: Chain, key: Generators, visit: fn(Node) fails E) {
+pub fn Descent.walk<E>(
+  self,
+  edit cache: Cache,
+  chain: Chain,
+  key: Generators,
+  visit: fn(Node) fails E,
+) {
   // Each step waits until the next one is found, which shows that it isn't the last.
   var waiting: Step? = none
   max_index = @limits.max_step_index(chain.depth(), chain.index)
   maximal.each_step(chain.last, key, @catalog, max_index, step => {
-    if replace(edit waiting, step) is some(earlier) { @descend(chain, earlier, false, visit) }
+    if replace(edit waiting, step) is some(earlier) {
+      @descend(edit cache, chain, earlier, false, visit)
+    }
   })
 
-  if waiting is some(last) { @descend(chain, last, true, visit) }
+  if waiting is some(last) { @descend(edit cache, chain, last, true, visit) }
 }
 
 fn Descent.descend<E>(
   self,
+  edit cache: Cache,
   chain: Chain,
   step: Step,
   is_last_child: Bool,
   visit: fn(Node) fails E,
 ) {
-  longer = chain.extended(step, Frozen.of(Closure.of(step.subgroup)))
+  longer = chain.extended(step, cache.closure_of(step.subgroup))
   visit(Node { parent: chain.last, step, chain: longer, is_last_child })
-  @walk(longer, step.subgroup, visit)
+  @walk(edit cache, longer, step.subgroup, visit)
 }

@@ -2,9 +2,10 @@ import ./examples { Example }
 
 // Lists the step indexes of every chain, in the order that they're visited.
 fn chains_from(group: Closure, limits: Limits) -> List<List<Int>> {
-  var chains = List<List<Int>>()
+  var chains = List<List<Int>>(), cache = Cache.new(1 << 20)
   search = Descent.new(group, limits)
   search.walk(
+    edit cache,
     Chain.starting_at(Frozen.of(group)),
     group.key(),
     node => chains.push(node.chain.step_indexes),

@@ -1,7 +1,9 @@
-// subgroups [--depth N] [--index N] [FILE]
+// subgroups [--depth N] [--index N] [--memory SIZE] [--stats] [FILE]
 import cli
 import io
+import settings
 import system
+import ./cache { Cache }
 import ./chain
 import ./closure
 import ./descent { Limits, Positive }
@@ -15,9 +17,28 @@ data Options {
   file: cli.File?,
   depth: Positive?,  // stop after N steps; without --index, take only steps of index 4 or less
   index: Positive?,  // stop at a total index of N
+  // keep at most SIZE of closures, such as 512K or 2G
+  memory: MemoryLimit = MemoryLimit { bytes: 64 << 20 },
+  stats: Bool,  // say on standard error how well the closures were reused
 }
 
-Options is cli.Cli { file as "FILE", depth as "-d --depth", index as "-i --index" }
+Options is cli.Cli {
+  file as "FILE", depth as "-d --depth", index as "-i --index", memory as "-m --memory SIZE"
+}
+
+data MemoryLimit { bytes: Int }
+
+MemoryLimit is Shown {
+  fn text(self) -> Text { "{@bytes}" }
+}
+
+MemoryLimit is FromText {
+  misfit = "must be a size such as 64M"
+
+  fn read(text: Str) -> MemoryLimit? {
+    MemoryLimit { bytes: try settings.SizeBase.binary.parse_size(text) }
+  }
+}
 
 fn Options.limits(self) -> Limits {
   match (@depth, @index) {
@@ -33,7 +54,13 @@ fn read_generators(file: cli.File?) -> notation.Input {
 
 fn run(options: Options) {
   input = read_generators(options.file)
-  io.with_stdout(add => tree.draw(input, options.limits(), line => add("{line}\n")))
+  var cache = Cache.new(options.memory.bytes)
+  io.with_stdout(add => tree.draw(input, options.limits(), edit cache, line => add("{line}\n")))
+  if options.stats {
+    io.print_error(
+      "closures: {cache.computed} computed, {cache.reused} reused, {cache.used_bytes()} bytes kept"
+    )
+  }
 }
 
 // Prints the message on standard error, with any control characters escaped, and returns the code.

@@ -48,6 +48,23 @@ test "a basis is in terms of the parent's, and a cell in terms of the input's" w
   })
 }
 
+test "the memory limit changes how much is reused, and never the tree" with scenarios {
+  with_tool(() => {
+    // P2_12_12_1 reaches P1 through each of its three P2_1s.
+    expect run_command("--index 4 --stats", input: "-x+1/2,-y,z+1/2; -x,y+1/2,-z+1/2").stderr
+      .starts_with("closures: 31 computed, 2 reused, ")
+
+    roomy = run_command("p41.txt --depth 3")
+    expect roomy.exit_code == 0
+    for limit in ["0", "1000", "4K", "1G"] {
+      expect run_command("p41.txt --depth 3 --memory {limit}") == roomy
+    }
+
+    expect run_command("p41.txt --memory 0 --stats").stderr
+      == "closures: 4 computed, 0 reused, 0 bytes kept\n"
+  })
+}
+
 test "bad input is refused" with scenarios {
   with_tool(() => {
     expect run_command("", input: "x,y,z\nx,y")
@@ -58,6 +75,8 @@ test "bad input is refused" with scenarios {
     expect run_command("", input: "x+y,y,z")
       == refusal(1, "not a space group, since the rotations generate an infinite point group")
     expect run_command("p41.txt --depth 0") == refusal(2, "--depth must be at least 1 (see --help)")
+    expect run_command("p41.txt --memory lots")
+      == refusal(2, "--memory must be a size such as 64M (see --help)")
     expect run_command("missing") == refusal(2, "\"missing\": no such file or folder")
   })
 }

@@ -1,4 +1,5 @@
 // Draws a descent as lines of text.
+import ./cache { Cache }
 import ./chain { Chain }
 import ./closure { Closure, Generators }
 import ./descent { Descent, Limits, Node }
@@ -6,7 +7,7 @@ import ./notation { Input }
 import ./point_group
 
 // Passes each line to `print` as soon as it's known.
-pub fn draw<E>(input: Input, limits: Limits, print: fn(Str) fails E) {
+pub fn draw<E>(input: Input, limits: Limits, edit cache: Cache, print: fn(Str) fails E) {
   top = Frozen.of(Closure.of(input.generators))
   key = top.key()
   search = Descent.new(top, limits)
@@ -14,7 +15,7 @@ pub fn draw<E>(input: Input, limits: Limits, print: fn(Str) fails E) {
   print("{class_text(top)}  {group_text(key, input.denominator)}")
 
   var margin = List<Text>()
-  search.walk(Chain.starting_at(top), key, node => {
+  search.walk(edit cache, Chain.starting_at(top), key, node => {
     margin.truncate(node.chain.depth() - 1)
     branch = if node.is_last_child { "└─ " } else { "├─ " }
     print("{margin.join("")}{branch}{node_text(node, input.denominator)}")
