@@ -18,7 +18,7 @@ data Options {
   depth: Positive?,  // stop after N steps; without --index, take only steps of index 4 or less
   index: Positive?,  // stop at a total index of N
   // keep at most SIZE of closures, such as 512K or 2G
-  memory: MemoryLimit = MemoryLimit { bytes: 64 << 20 },
+  memory: MemoryLimit = MemoryLimit { bytes: 64 * mebibyte },
   stats: Bool,  // say on standard error how well the closures were reused
 }
 
@@ -26,10 +26,14 @@ Options is cli.Cli {
   file as "FILE", depth as "-d --depth", index as "-i --index", memory as "-m --memory SIZE"
 }
 
+const mebibyte = 1 << 20
+
 data MemoryLimit { bytes: Int }
 
 MemoryLimit is Shown {
-  fn text(self) -> Text { "{@bytes}" }
+  fn text(self) -> Text {
+    if @bytes % mebibyte == 0 { "{@bytes / mebibyte}M" } else { "{@bytes}" }
+  }
 }
 
 MemoryLimit is FromText {

@@ -65,6 +65,12 @@ test "the memory limit changes how much is reused, and never the tree" with scen
   })
 }
 
+test "the help gives the default memory limit" with scenarios {
+  with_tool(() => {
+    expect run_command("--help").stdout.contains("(64M by default)")
+  })
+}
+
 test "bad input is refused" with scenarios {
   with_tool(() => {
     expect run_command("", input: "x,y,z\nx,y")
