@@ -11,8 +11,20 @@ pub type Cache {
   pub readonly computed: Int = 0,
   pub readonly reused: Int = 0,
 }
+  claim lru.is_well_formed(@closures) and lru.is_within_limits(@closures)
+  // No key ever has another group's closure.
+  claim every key: Generators {
+    if lru.value_of(@closures, key) is some(kept) { computed_closure(key) == some(kept) }
+  }
+
+// What a lookup would give if there were no cache, or none if that would fail.
+fn computed_closure(key: Generators) -> Frozen<Closure>? {
+  Frozen.of(Closure.of(key) catch _ { return none })
+}
 
 pub fn Cache.new(max_bytes: Int) -> Cache {
+  claim result.closures.max_weight <= max_bytes
+
   Cache { closures: lru.Lru.new(max_entries: Int.max_value(), max_weight: max_bytes) }
 }
 
@@ -21,6 +33,9 @@ pub fn Cache.used_bytes(self) -> Int { @closures.max_weight - @closures.free_wei
 // Returns the key's closure. To make room for a new one, it drops those that have gone unused for
 // longest.
 pub fn Cache.closure_of(edit self, key: Generators) -> Frozen<Closure> {
+  claim if succeeds { computed_closure(key) == some(result) } else { computed_closure(key) is none }
+  claim @closures.max_weight == old @closures.max_weight
+
   if @closures.get(key) is some(known) {
     @reused += 1
     return known
