@@ -1,14 +1,17 @@
 // A chain can only grow by a step that agrees with its closure, whatever code proposed the step.
 import ./closure { Closure }
-import ./exact
+import ./exact { Matrix }
+import ./lattice { is_combination }
 import ./step { Step }
 
-// Steps that lead from the group `top` down to the group `last`.
+// Steps that lead from the group `top` down to the group `last`. `last_basis` is the last step's
+// basis transformation: its rows are the subgroup's basis vectors, in terms of its parent's.
 pub type Chain {
   pub readonly top: Frozen<Closure>,
   pub readonly last: Frozen<Closure>,
   pub readonly step_indexes: List<Int>,
   pub readonly index: Int,
+  pub readonly last_basis: Matrix,
 }
   claim @index == product_of(@step_indexes)
   claim is_index(@index, @top, @last)
@@ -31,7 +34,7 @@ spec fn is_index(index: Int, group: Closure, subgroup: Closure) -> Bool {
 }
 
 pub fn Chain.starting_at(top: Frozen<Closure>) -> Chain {
-  Chain { top, last: top, step_indexes: [], index: 1 }
+  Chain { top, last: top, step_indexes: [], index: 1, last_basis: exact.identity }
 }
 
 pub fn Chain.depth(self) -> Int { @step_indexes.size }
@@ -50,14 +53,18 @@ pub fn Chain.extended(self, step: Step, subgroup: Frozen<Closure>) -> Chain {
       and result.step_indexes == @step_indexes + [step.index]
   }
 
+  claim if succeeds {
+    exact.exact_determinant(result.last_basis) == step.enlargement and every row in 0..3 {
+      is_combination(subgroup.lattice.basis[row], result.last_basis[row], @last.lattice.basis)
+    }
+  }
+
   if @last.order() != exact.multiply(step.point_ratio, subgroup.order()) {
     fail Rejection.wrong_order
   }
 
-  if subgroup.lattice.volume() != exact.multiply(step.enlargement, @last.lattice.volume()) {
-    fail Rejection.wrong_cell
-  }
-
+  basis = @last.lattice.transformation_to(subgroup.lattice) else fail Rejection.not_a_subgroup
+  if exact.determinant(basis) != step.enlargement { fail Rejection.wrong_cell }
   if not @last.has_all(step.subgroup) { fail Rejection.not_a_subgroup }
 
   Chain {
@@ -65,5 +72,6 @@ pub fn Chain.extended(self, step: Step, subgroup: Frozen<Closure>) -> Chain {
     last: subgroup,
     step_indexes: @step_indexes + [step.index],
     index: exact.multiply(@index, step.index),
+    last_basis: basis,
   }
 }

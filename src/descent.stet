@@ -25,8 +25,8 @@ pub fn Limits.max_step_index(self, chain_depth: Int, chain_index: Int) -> Int {
   }
 }
 
-// A subgroup in the tree. `step` is the last of `chain`, and was taken from `parent`.
-pub data Node { parent: read Closure, step: read Step, chain: read Chain, is_last_child: Bool }
+// A subgroup in the tree. `step` is the last of `chain`.
+pub data Node { step: read Step, chain: read Chain, is_last_child: Bool }
 
 pub type Descent { limits: Limits, catalog: Catalog }
 
@@ -64,6 +64,6 @@ fn Descent.descend<E>(
   visit: fn(Node) fails E,
 ) {
   longer = chain.extended(step, cache.closure_of(step.subgroup))
-  visit(Node { parent: chain.last, step, chain: longer, is_last_child })
+  visit(Node { step, chain: longer, is_last_child })
   @walk(edit cache, longer, step.subgroup, visit)
 }

@@ -58,7 +58,21 @@ pub fn trace_of(matrix: Matrix) -> Int {
   dot([matrix[0][0], matrix[1][1], matrix[2][2]], [1, 1, 1])
 }
 
-pub fn determinant(m: Matrix) -> Int { dot(m[0], [minor(m, 1, 2), minor(m, 2, 0), minor(m, 0, 1)]) }
+// The determinant as the rule of Sarrus gives it.
+pub spec fn exact_determinant(m: Matrix) -> Int {
+  m[0][0] * m[1][1] * m[2][2]
+    + m[0][1] * m[1][2] * m[2][0]
+    + m[0][2] * m[1][0] * m[2][1]
+    - m[0][2] * m[1][1] * m[2][0]
+    - m[0][1] * m[1][0] * m[2][2]
+    - m[0][0] * m[1][2] * m[2][1]
+}
+
+pub fn determinant(m: Matrix) -> Int {
+  claim if succeeds { result == exact_determinant(m) }
+
+  dot(m[0], [minor(m, 1, 2), minor(m, 2, 0), minor(m, 0, 1)])
+}
 
 // Returns the determinant of two columns of the last two rows.
 fn minor(m: Matrix, left: Int, right: Int) -> Int {

@@ -10,6 +10,8 @@ fn spanned(edge: Int, vectors: [Vector]) -> Lattice {
   lattice
 }
 
+fn Lattice.volume(self) -> Int { exact.determinant(@basis) }
+
 fn wrapped(vector: Vector, edge: Int) -> Vector {
   [vector[0].floor_mod(edge), vector[1].floor_mod(edge), vector[2].floor_mod(edge)]
 }

@@ -48,6 +48,15 @@ test "a basis is in terms of the parent's, and a cell in terms of the input's" w
   })
 }
 
+test "an origin with many digits is no trouble" with scenarios {
+  with_tool(() => {
+    shifted = run_command("--depth 2", input: "-x+1/10007,-y+1/10009,z")
+    expect shifted.exit_code == 0
+    expect shifted.stdout.count("\n")
+      == run_command("--depth 2", input: "-x,-y,z").stdout.count("\n")
+  })
+}
+
 test "the memory limit changes how much is reused, and never the tree" with scenarios {
   with_tool(() => {
     // P2_12_12_1 reaches P1 through each of its three P2_1s.

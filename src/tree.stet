@@ -32,13 +32,11 @@ fn heading(limits: Limits) -> Text {
 }
 
 fn node_text(node: Node, denominator: Int) -> Text {
-  basis = node.parent.lattice.transformation_to(node.chain.last.lattice)
-    else panic("a chain only steps to a subgroup")
   columns: [Text; 5] = [
     "{node.step.kind.letter} index {node.step.index}",
     "total {node.chain.index}",
     class_text(node.chain.last),
-    "basis {notation.basis_text(basis)}",
+    "basis {notation.basis_text(node.chain.last_basis)}",
     group_text(node.step.subgroup, denominator),
   ]
 
