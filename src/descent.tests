@@ -1,10 +1,11 @@
-import ./examples { Example }
+import ./examples { Drawn, Example, closure_of }
+import ./notation
+import ./search { FiniteGroup, listed }
 
 // Lists the step indexes of every chain, in the order that they're visited.
 fn chains_from(group: Closure, limits: Limits) -> List<List<Int>> {
   var chains = List<List<Int>>(), cache = Cache.new(1 << 20)
-  search = Descent.new(group, limits)
-  search.walk(
+  Descent.new(group, limits).walk(
     edit cache,
     Chain.starting_at(Frozen.of(group)),
     group.key(),
@@ -39,4 +40,30 @@ test "a depth alone keeps to steps of index 4 or less" {
 
 test "an index of 1 leaves no subgroups" {
   expect chains_from(Example.p4.closure(), :index(1)) == []
+}
+
+// Counts a group's operations in a block of 4 x 4 x 4 cells.
+fn operations_in_block(generators: Generators, denominator: Int) -> Int {
+  FiniteGroup.of(listed(generators), 4 * denominator).elements.size
+}
+
+// A subgroup of index 2 or 4 keeps the translations by four cells, so the block repeats in it.
+test "a chain's index is how many times fewer operations its last group has" {
+  input = notation.parse(each(Example.p_1, Example.c2, Example.p41, Example.r_3c).generators)
+  top = Frozen.of(Closure.of(input.generators))
+  whole = operations_in_block(input.generators, input.denominator)
+  var cache = Cache.new(1 << 16)
+  Descent.new(top, :index(4)).walk(edit cache, Chain.starting_at(top), top.key(), node => {
+    if node.chain.index != 3 {
+      expect node.chain.index * operations_in_block(node.step.subgroup, input.denominator) == whole
+    }
+  })
+}
+
+test "chains that reach the same subgroup have the same key" (drawn: Drawn) {
+  top = Frozen.of(closure_of(drawn.text()))
+  var cache = Cache.new(1 << 16)
+  Descent.new(top, :index(6)).walk(edit cache, Chain.starting_at(top), top.key(), node => {
+    expect node.step.subgroup == Closure.of(node.step.subgroup).key()
+  })
 }

@@ -1,8 +1,6 @@
 import ./examples { Drawn, Example, closure_of }
-import ./exact
 import ./notation
-import ./operation { Operation }
-import ./search { FiniteGroup }
+import ./search { FiniteGroup, listed }
 import ./step { Kind }
 
 fn steps_from(group: Closure, max_index: Int) -> List<Step> {
@@ -50,13 +48,6 @@ test "each step has its subgroup's canonical generators" (drawn: Drawn) {
   for step in steps_from(closure_of(drawn.text()), 9) {
     expect Closure.of(step.subgroup).key() == step.subgroup
   }
-}
-
-fn listed(generators: Generators) -> List<Operation> {
-  generators.operations + generators.lattice.basis.map(translation => Operation {
-    rotation: exact.identity,
-    translation,
-  })
 }
 
 // Compares the steps of some indexes with the model's, among the subgroups that keep the

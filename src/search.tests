@@ -3,12 +3,22 @@
 // tries every way to assign permutations to the generators.
 //
 // To make the group finite, it counts translations modulo a whole number of cells.
+import ./closure { Generators }
+import ./exact
 import ./operation { Operation }
 
 type Permutation = List<Int>
 
 // `products[e][g]` is the position of element e times generator g. The identity comes first.
 pub data FiniteGroup { elements: List<Operation>, products: List<List<Int>> }
+
+// Lists the lattice's basis among the operations.
+pub fn listed(generators: Generators) -> List<Operation> {
+  generators.operations + generators.lattice.basis.map(translation => Operation {
+    rotation: exact.identity,
+    translation,
+  })
+}
 
 // Multiplies the generators out. `period` is in the same units as their translations.
 pub fn FiniteGroup.of(generators: [Operation], period: Int) -> FiniteGroup {

@@ -1,0 +1,24 @@
+#!/bin/sh
+# Runs large descents through the built program, $PROGRAM. It runs in an empty folder.
+set -eu
+
+echo '-y,x,z; z,x,y; -x,-y,-z' > pm-3m
+
+# This tree has about 150,000 lines, and its closures take more than 1M.
+"$PROGRAM" pm-3m --depth 4 --memory 1G > roomy
+"$PROGRAM" pm-3m --depth 4 --memory 1M --stats > tight 2> stats
+cmp roomy tight
+test "$(sed 's/.* \([0-9]*\) bytes kept/\1/' stats)" -le 1048576
+
+# Pm-3m has 22 maximal subgroups of index 4 or less, and p^3 of index p^3 for each odd prime p.
+"$PROGRAM" pm-3m --depth 1 --index 10000 > wide
+test "$(grep -c ' total [0-9]' wide)" -eq $((22 + 27 + 125 + 343 + 1331 + 2197 + 4913 + 6859))
+
+# The tree is printed as it's found, so a search that would never end still shows its start.
+test "$("$PROGRAM" pm-3m --index 9223372036854775807 | head -n 5 | wc -l)" -eq 5
+
+# A chain whose cell outgrows 64 bits ends the run with an error, and not with a wrong answer.
+code=0
+echo 'x,y,z' | "$PROGRAM" --depth 100 > deep 2> err || code=$?
+test "$code" -eq 1
+grep -q 'too large' err
