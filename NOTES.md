@@ -12,3 +12,11 @@
 4. A group has one key, however its generators are listed or ordered, and no other group has that key.
 5. Under each group, I see every maximal subgroup within my limits, once, and nothing else.
 6. The cache stays within my memory limit, and that limit never changes the tree.
+
+## Other rules
+- Conjugate subgroups each get a line, and a subgroup that several chains reach is shown and descended under each of them.
+- Under a group, the t steps come first, and each kind is in order of index. The tree doesn't depend on how the generators were listed.
+- Generators may use capitals and spaces. Decimals are refused, since 0.333 isn't 1/3, and so is an input with no generators.
+- The input's axes have to be ones in which every rotation is an integer matrix, as they are in all the standard settings.
+- Lines are printed as they're found. An overflow or a rejected step ends the run, and leaves the tree unfinished.
+- The units of `--memory` are powers of 1,024. The limit covers the kept closures and their keys, and not the rest of the program. With 0, nothing is kept.
