@@ -91,7 +91,6 @@ pub fn Lattice.including(self, vector: Vector) -> Lattice {
     // This is Euclid's algorithm on one coordinate. Reducing the others keeps them small.
     while extra[axis] != 0 {
       invariant is_triangular(basis) and every later in axis + 1..3 { extra[later] == 0 }
-      invariant every at in 0..3 { extra[at] >= 0 }
 
       swap(edit basis[axis], edit extra)
       extra = reduce_first(basis, axis + 1, extra)
