@@ -1,3 +1,4 @@
+import ./chain { Rejection }
 import ./examples { Drawn, Example, closure_of }
 import ./notation
 import ./search { FiniteGroup, listed }
@@ -66,4 +67,30 @@ test "chains that reach the same subgroup have the same key" (drawn: Drawn) {
   Descent.new(top, :index(6)).walk(edit cache, Chain.starting_at(top), top.key(), node => {
     expect node.step.subgroup == Closure.of(node.step.subgroup).key()
   })
+}
+
+// P4_1's key leads to k steps that aren't P4's. The origin gives both groups the same units.
+test "a rejected step ends the walk, and isn't visited" {
+  top = Frozen.of(closure_of("-y+1/4,x,z"))
+  wrong_key = closure_of("-y+1/4,x,z+1/4").key()
+  var cache = Cache.new(1 << 16), visited = List<Text>()
+  expect Descent.new(top, :depth(1)).walk(edit cache, Chain.starting_at(top), wrong_key, node => {
+    visited.push(node.step.kind.letter)
+  }) fails Rejection.not_a_subgroup
+
+  expect visited == ["t"]
+}
+
+test "a rejection at any depth ends the whole walk" {
+  top = Frozen.of(Example.p41.closure())
+  count = chains_from(top, :index(8)).size
+  for fatal in 1..=count {
+    var cache = Cache.new(1 << 16), visited = 0
+    expect Descent.new(top, :index(8)).walk(edit cache, Chain.starting_at(top), top.key(), _ => {
+      visited += 1
+      if visited == fatal { fail Rejection.wrong_order }
+    }) fails Rejection.wrong_order
+
+    expect visited == fatal
+  }
 }

@@ -57,6 +57,8 @@ fn read_generators(file: cli.File?) -> notation.Input {
 }
 
 fn run(options: Options) {
+  claim if succeeds { tree.draw never failed }
+
   input = read_generators(options.file)
   var cache = Cache.new(options.memory.bytes)
   io.with_stdout(add => tree.draw(input, options.limits(), edit cache, line => add("{line}\n")))
@@ -73,6 +75,10 @@ fn report_error(exit_code: u8, message: Str) -> u8 {
 }
 
 fn main() -> u8 {
+  // A rejected step has its own exit code, and an unfinished tree never looks like a success.
+  claim (result == 3) == (run failed chain.Rejection(_))
+  claim if result == 0 { run never failed }
+
   options = cli.read<Options>("subgroups") catch e { return cli.report(e) }
   run(options) catch failure {
     return match failure {

@@ -92,3 +92,10 @@ test "each line's index, total, class and basis agree with the line that it hang
     expect (line.column("class") == parent.column("class")) == not keeps_lattice
   }
 }
+
+test "a rejection during the walk ends the drawing" {
+  var cache = Cache.new(1 << 16)
+  expect draw(notation.parse("-y,x,z"), :depth(2), edit cache, line => {
+    if line.starts_with("│") { fail chain.Rejection.wrong_cell }
+  }) fails chain.Rejection.wrong_cell
+}
