@@ -41,3 +41,19 @@ test "each answer is right, and the limit is kept" (wanted: List<Example>, max_b
     expect cache.used_bytes() <= max_bytes
   }
 }
+
+// The least that any layout needs for the numbers, at 8 bytes each: 9 in a basis, and 12 in an
+// operation.
+fn bytes_of_numbers(operations: Int) -> Int { 8 * (9 + 12 * operations) }
+
+// This counts by hand, since `entry_bytes` would agree with its own mistakes.
+test "a closure is counted as its numbers, its key's two copies and a little more" {
+  example = each(Example.all)
+  key = example.closure().key()
+  var cache = Cache.new(1 << 20)
+  _ = cache.closure_of(key)
+
+  numbers = bytes_of_numbers(example.order) + 2 * bytes_of_numbers(key.operations.size)
+  expect cache.used_bytes() >= numbers + 160  // The Lru's page gives 160 bytes for an entry.
+  expect cache.used_bytes() <= numbers * 5 / 4 + 400  // Allocations are rounded up.
+}
