@@ -92,6 +92,8 @@ test "bad input is refused" with scenarios {
     expect run_command("p41.txt --depth 0") == refusal(2, "--depth must be at least 1 (see --help)")
     expect run_command("p41.txt --memory lots")
       == refusal(2, "--memory must be a size such as 64M (see --help)")
+    expect run_command("p41.txt --memory=-1")
+      == refusal(2, "--memory must be a size such as 64M (see --help)")
     expect run_command("missing") == refusal(2, "\"missing\": no such file or folder")
   })
 }
