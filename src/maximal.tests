@@ -85,3 +85,46 @@ test "any group's subgroups are those that a search finds" (drawn: Drawn) {
   expect_same_as_search(drawn.text(), 2, [2, 4])
   expect_same_as_search(drawn.text(), 3, [3])
 }
+
+// Each number picks one of the next steps.
+type Route = List<u16> where 1 <= it.size <= 4
+
+// The route's first step is always a k step, so the group at its end has a cell that has grown.
+fn group_along(text: Str, route: [u16]) -> Closure {
+  var group = closure_of(text)
+  for at, choice in route {
+    // A cubic group may have no k step of an index below 27.
+    steps = steps_from(group, if group.order() % 12 == 0 { 27 } else { 7 })
+      .filter(step => at > 0 or step.kind is :klassengleiche)
+    group = Closure.of(steps[Int(choice) % steps.size].subgroup)
+  }
+
+  group
+}
+
+// This counts translations modulo the group's own cell, however large or oblique that has become.
+fn expect_same_as_search_in_own_cell(group: Closure) {
+  steps = steps_from(group, 4)
+  for (prime, index) in [(2, 2), (3, 3), (2, 4)] {
+    cell = group.lattice.scaled(prime).basis
+    found = steps
+      .filter(step => step.index == index)
+      .map(step => Set.of(FiniteGroup.modulo(listed(step.subgroup), cell).elements))
+    expected = FiniteGroup.modulo(listed(group.key()), cell).maximal_subgroups(index)
+    expect found.size == expected.size
+    expect expected.all(subgroup => found.has(subgroup))
+  }
+}
+
+test "after the cell has grown, the examples' subgroups are those that a search finds" {
+  set_time_limit(120s)
+  expect_same_as_search_in_own_cell(group_along(each(Example.all).generators, [5, 11]))
+}
+
+test "further down any chain, the subgroups are those that a search finds" (
+  drawn: Drawn,
+  route: Route,
+) {
+  set_time_limit(120s)
+  expect_same_as_search_in_own_cell(group_along(drawn.text(), route))
+}

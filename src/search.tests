@@ -2,9 +2,9 @@
 // subgroup of index n is what fixes a point when the group permutes n points primitively, so it
 // tries every way to assign permutations to the generators.
 //
-// To make the group finite, it counts translations modulo a whole number of cells.
+// To make the group finite, it counts translations modulo a larger cell.
 import ./closure { Generators }
-import ./exact
+import ./exact { Matrix, Vector }
 import ./operation { Operation }
 
 type Permutation = List<Int>
@@ -22,12 +22,17 @@ pub fn listed(generators: Generators) -> List<Operation> {
 
 // Multiplies the generators out. `period` is in the same units as their translations.
 pub fn FiniteGroup.of(generators: [Operation], period: Int) -> FiniteGroup {
+  FiniteGroup.modulo(generators, [[period, 0, 0], [0, period, 0], [0, 0, period]])
+}
+
+// The same, modulo a cell whose basis is triangular, and whose lattice the rotations keep.
+pub fn FiniteGroup.modulo(generators: [Operation], cell: Matrix) -> FiniteGroup {
   one = Operation { rotation: [[1, 0, 0], [0, 1, 0], [0, 0, 1]], translation: [0, 0, 0] }
   var group = FiniteGroup { elements: [one], products: [] }, positions = Map.of_pairs([(one, 0)])
   while group.products.size < group.elements.size {
     var row = List<Int>()
     for generator in generators {
-      product = times(group.elements[group.products.size], generator, period)
+      product = times(group.elements[group.products.size], generator, cell)
       if not positions.has(product) {
         positions[product] = group.elements.size
         group.elements.push(product)
@@ -42,7 +47,7 @@ pub fn FiniteGroup.of(generators: [Operation], period: Int) -> FiniteGroup {
   group
 }
 
-fn times(a: Operation, b: Operation, period: Int) -> Operation {
+pub fn times(a: Operation, b: Operation, cell: Matrix) -> Operation {
   var product = Operation { rotation: [[0; 3]; 3], translation: a.translation }
   for i in 0..3 {
     for j in 0..3 {
@@ -51,11 +56,20 @@ fn times(a: Operation, b: Operation, period: Int) -> Operation {
         product.rotation[i][k] += a.rotation[i][j] * b.rotation[j][k]
       }
     }
-
-    product.translation[i] = product.translation[i].floor_mod(period)
   }
 
-  product
+  Operation { ..product, translation: wrapped(product.translation, cell) }
+}
+
+// Moves a point into the cell, a basis vector at a time.
+pub fn wrapped(point: Vector, cell: Matrix) -> Vector {
+  var inside = point
+  for axis in reverse 0..3 {
+    cells = inside[axis].floor_div(cell[axis][axis])
+    for i in 0..3 { inside[i] -= cells * cell[axis][i] }
+  }
+
+  inside
 }
 
 // Returns the elements of each maximal subgroup that has this index.
