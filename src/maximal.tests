@@ -1,7 +1,9 @@
 import ./examples { Drawn, Example, closure_of }
 import ./notation
+import ./operation { Operation }
 import ./search { FiniteGroup, listed }
 import ./step { Kind }
+import ./supercells
 
 fn steps_from(group: Closure, max_index: Int) -> List<Step> {
   var steps = List<Step>()
@@ -38,6 +40,7 @@ test "the numbers of klassengleiche subgroups are the known ones" {
   expect census(:p212121, :klassengleiche, 5) == "9 of 3, 15 of 5"
   expect census(:pnma, :klassengleiche, 4) == "9 of 3"
   expect census(:p41, :klassengleiche, 9) == "2 of 2, 1 of 3, 11 of 5, 1 of 7, 9 of 9"
+  expect census(:p3, :klassengleiche, 7) == "1 of 2, 12 of 3, 4 of 4, 1 of 5, 15 of 7"
   expect census(:p63_mmc, :klassengleiche, 4) == "6 of 3, 4 of 4"
   expect census(:pm_3m, :klassengleiche, 125) == "4 of 2, 8 of 4, 27 of 27, 125 of 125"
   expect census(:fm_3m, :klassengleiche, 27) == "8 of 4, 27 of 27"
@@ -127,4 +130,47 @@ test "further down any chain, the subgroups are those that a search finds" (
 ) {
   set_time_limit(120s)
   expect_same_as_search_in_own_cell(group_along(drawn.text(), route))
+}
+
+fn expect_same_as_supercells(group: Closure, index: Int) {
+  found = steps_from(group, index)
+    .filter(step => step.kind is :klassengleiche and step.index == index)
+    .map(step => step.subgroup)
+  expected = supercells.maximal_subgroups(group.key(), index).map(subgroup => {
+    var lattice = group.lattice.scaled(index)
+    for edge in subgroup.cell { lattice = lattice.including(edge) }
+    operations = subgroup.operations.map(operation => Operation {
+      ..operation,
+      translation: lattice.reduce(operation.translation),
+    })
+
+    Generators { lattice, operations }
+  })
+
+  expect found.size == expected.size
+  expect Set.of(found) == Set.of(expected)
+}
+
+// A threefold axis has eigenvalues modulo 7, a fourfold one modulo 5, both modulo 13, and neither
+// modulo 11.
+test "the examples' k steps up to index 13 are those that trying every cell finds" {
+  set_time_limit(120s)
+  expect_same_as_supercells(each(Example.all).closure(), each(2..14))
+}
+
+test "so are those whose index is a larger power of a prime" {
+  set_time_limit(120s)
+  example = each(Example.p3, Example.p41, Example.r_3c, Example.p6122, Example.p23, Example.ia_3d)
+  expect_same_as_supercells(example.closure(), each(16, 25, 27, 49))
+}
+
+test "so are the k steps of any group, further down any chain" (drawn: Drawn, route: Route?) {
+  set_time_limit(120s)
+  group = if route is some(choices) {
+    group_along(drawn.text(), choices)
+  } else {
+    closure_of(drawn.text())
+  }
+
+  for index in [5, 7, 9, 13] { expect_same_as_supercells(group, index) }
 }
