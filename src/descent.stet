@@ -16,8 +16,23 @@ pub type Positive = Int where it >= 1
 // `index` limits a chain's total index. Without it, each step is limited to `usual_step_index`.
 pub type Limits = depth(Positive) | index(Positive) | both(depth: Positive, index: Positive)
 
+// Whether a chain of this depth and total index, whose last step has `step_index`, is wanted.
+spec fn Limits.allows(self, chain_depth: Int, chain_index: Int, step_index: Int) -> Bool {
+  match self {
+    :depth(depth) => chain_depth <= depth and step_index <= 4
+    :index(index) => chain_index <= index
+    :both(depth, index) => chain_depth <= depth and chain_index <= index
+  }
+}
+
 // Returns the largest index that a chain's next step may have. It's 1 if the chain has to end.
 pub fn Limits.max_step_index(self, chain_depth: Int, chain_index: Int) -> Int {
+  claim every next: Int {
+    if next >= 2 and chain_index >= 1 {
+      (next <= result) == @allows(chain_depth + 1, chain_index * next, next)
+    }
+  }
+
   match self {
     :depth(depth) | :both(depth, _) if chain_depth >= depth => 1
     :depth(_) => usual_step_index

@@ -48,6 +48,16 @@ test "a basis is in terms of the parent's, and a cell in terms of the input's" w
   })
 }
 
+test "an index alone limits neither the depth nor a step" with scenarios {
+  with_tool(() => {
+    tree = run_command("p41.txt --index 8").stdout
+    expect tree.starts_with("Maximal subgroups to total index 8\n")
+    expect tree.contains("└─ k index 7  total 7  class 4 ")
+    expect tree.lines()[1..] == run_command("p41.txt --index 8 --depth 3").stdout.lines()[1..]
+    expect tree.lines()[1..] != run_command("p41.txt --index 8 --depth 2").stdout.lines()[1..]
+  })
+}
+
 test "an origin with many digits is no trouble" with scenarios {
   with_tool(() => {
     shifted = run_command("--depth 2", input: "-x+1/10007,-y+1/10009,z")
