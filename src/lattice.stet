@@ -1,9 +1,15 @@
+part proofs/lattice
+
 import ./exact { Matrix, Vector }
+import ./geometry { Linear, Point, linear, origin, point }
 
 // A lattice of translations. Its basis is in Hermite normal form, so equal lattices have equal
 // bases: the rows are (p, 0, 0), (s, q, 0) and (t, u, r), with 0 <= s, t < p and 0 <= u < q.
 pub type Lattice { pub readonly basis: Matrix }
   claim is_triangular(@basis)
+  claim 0 <= @basis[1][0] < @basis[0][0]
+    and 0 <= @basis[2][0] < @basis[0][0]
+    and 0 <= @basis[2][1] < @basis[1][1]
 
 spec fn is_triangular(basis: Matrix) -> Bool {
   basis[0][1] == 0
@@ -22,6 +28,44 @@ pub spec fn is_combination(vector: Vector, multiples: Vector, basis: Matrix) -> 
         + multiples[1] * basis[1][axis]
         + multiples[2] * basis[2][axis]
   }
+}
+
+pub spec fn Lattice.contains(self, vector: Point) -> Bool {
+  opaque
+
+  any multiples: Point { linear(@basis).combination(multiples) == vector }
+}
+
+pub spec fn Lattice.includes(self, other: Lattice) -> Bool {
+  rows = linear(other.basis)
+  @contains(rows.a) and @contains(rows.b) and @contains(rows.c)
+}
+
+pub spec fn Lattice.is_reduced(self, vector: Vector) -> Bool {
+  0 <= vector[0] < @basis[0][0] and 0 <= vector[1] < @basis[1][1] and 0 <= vector[2] < @basis[2][2]
+}
+
+// The points that a map takes into a lattice. Sums and multiples of its points are in it too.
+pub spec data Preimage { map: Linear, lattice: Lattice }
+
+pub spec fn Preimage.has(self, vector: Point) -> Bool {
+  opaque
+
+  @lattice.contains(@map.apply(vector))
+}
+
+pub spec fn Preimage.has_rows(self, rows: Matrix) -> Bool {
+  @has(point(rows[0])) and @has(point(rows[1])) and @has(point(rows[2]))
+}
+
+spec fn Preimage.has_first(self, rows: Matrix, count: Int) -> Bool {
+  (count < 1 or @has(point(rows[0])))
+    and (count < 2 or @has(point(rows[1])))
+    and (count < 3 or @has(point(rows[2])))
+}
+
+pub spec fn Lattice.as_preimage(self) -> Preimage {
+  Preimage { map: geometry.unchanged(), lattice: self }
 }
 
 Lattice is Equal
@@ -44,9 +88,34 @@ pub fn Lattice.scaled(self, factor: Int) -> Lattice {
 pub spec fn Lattice.exact_volume(self) -> Int { @basis[0][0] * @basis[1][1] * @basis[2][2] }
 
 // Returns the same vector for any two that differ by a vector of the lattice.
-pub fn Lattice.reduce(self, vector: Vector) -> Vector { reduce_first(@basis, 3, vector) }
+pub fn Lattice.reduce(self, vector: Vector) -> Vector {
+  claim if succeeds {
+    @is_reduced(result) and @contains(point(result).minus(point(vector)))
+  }
 
-pub fn Lattice.has(self, vector: Vector) -> Bool { @reduce(vector) == exact.zero }
+  proof is_own_preimage(self)
+  proof contains_basis(self)
+  reduced = reduce_first(@basis, 3, vector)
+  prove @as_preimage().has_rows(@basis)
+  reduced
+}
+
+pub fn Lattice.has(self, vector: Vector) -> Bool {
+  claim if succeeds { result == @contains(point(vector)) }
+
+  reduced = @reduce(vector)
+  proof {
+    moved = point(reduced).minus(point(vector))
+    contains_basis(self)
+    contains_sum(self, origin(), -1, moved)
+    if @contains(point(vector)) {
+      contains_sum(self, moved, 1, point(vector))
+      differ_by_nothing(self, reduced, exact.zero)
+    }
+  }
+
+  reduced == exact.zero
+}
 
 // Returns how many of each basis vector add up to `vector`, or none if it isn't in the lattice.
 pub fn Lattice.coordinates(self, vector: Vector) -> Vector? {
@@ -83,23 +152,47 @@ pub fn Lattice.vector_at(self, coordinates: Vector) -> Vector {
 
 // Returns the smallest lattice that has both this one and `vector`.
 pub fn Lattice.including(self, vector: Vector) -> Lattice {
-  var basis = @basis, extra = @reduce(vector)
+  claim if succeeds { result.includes(self) and result.contains(point(vector)) } by {
+    is_own_preimage(result)
+    contains_basis(result)
+    prove result.as_preimage().has_rows(result.basis)
+  }
+
+  // It's the smallest, since it's inside whatever has both.
+  claim if succeeds {
+    every set: Preimage {
+      set.has_rows(result.basis) == (set.has_rows(@basis) and set.has(point(vector)))
+    }
+  }
+
+  var basis = @basis, extra = reduce_first(@basis, 3, vector)
   for axis in reverse 0..3 {
     invariant is_triangular(basis) and every later in axis..3 { extra[later] == 0 }
     invariant every at in 0..3 { extra[at] >= 0 }
+    invariant span_alike(basis, extra, @basis, vector)
 
     // This is Euclid's algorithm on one coordinate. Reducing the others keeps them small.
     while extra[axis] != 0 {
       invariant is_triangular(basis) and every later in axis + 1..3 { extra[later] == 0 }
+      invariant span_alike(basis, extra, @basis, vector)
 
       swap(edit basis[axis], edit extra)
       extra = reduce_first(basis, axis + 1, extra)
     }
   }
 
+  prove every set: Preimage { set.has(point(extra)) } by { preimage_origin(set) }
   basis[1] = reduce_first(basis, 1, basis[1])
   basis[2] = reduce_first(basis, 2, basis[2])
   Lattice { basis }
+}
+
+// Whether two bases, each with one more vector, span the same lattice.
+spec fn span_alike(basis: Matrix, extra: Vector, other: Matrix, other_extra: Vector) -> Bool {
+  every set: Preimage {
+    (set.has_rows(basis) and set.has(point(extra)))
+      == (set.has_rows(other) and set.has(point(other_extra)))
+  }
 }
 
 // Subtracts multiples of a triangular basis's first `count` rows, until each of the vector's first
@@ -115,14 +208,41 @@ fn reduce_first(basis: Matrix, count: Int, vector: Vector) -> Vector {
     }
   }
 
+  claim if succeeds and 0 <= count <= 3 {
+    every set: Preimage {
+      if set.has_first(basis, count) {
+        set.has(point(result).minus(point(vector)))
+          and set.has(point(result)) == set.has(point(vector))
+      }
+    }
+  }
+
   var rest = vector
+  prove every set: Preimage { set.has(origin()) } by { preimage_origin(set) }
   for axis in reverse 0..count {
+    invariant every set: Preimage {
+      if 0 <= count <= 3 and set.has_first(basis, count) {
+        set.has(point(rest).minus(point(vector))) and set.has(point(rest)) == set.has(point(vector))
+      }
+    }
+
     invariant if is_triangular(basis) and 0 <= count <= 3 {
       (every done in axis..count { 0 <= rest[done] < basis[done][done] })
         and every later in count..3 { rest[later] == vector[later] }
     }
 
-    rest = exact.add_multiple(rest, -rest[axis].floor_div(basis[axis][axis]), basis[axis])
+    factor = -rest[axis].floor_div(basis[axis][axis])
+    spec before = point(rest)
+    rest = exact.add_multiple(rest, factor, basis[axis])
+    prove every set: Preimage {
+      if set.has(point(basis[axis])) {
+        set.has(point(rest)) == set.has(before)
+          and set.has(point(rest).minus(point(vector))) == set.has(before.minus(point(vector)))
+      }
+    } by {
+      preimage_sum(set, before, factor, point(basis[axis]))
+      preimage_sum(set, before.minus(point(vector)), factor, point(basis[axis]))
+    }
   }
 
   rest
