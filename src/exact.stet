@@ -1,5 +1,6 @@
 // Integer vectors and matrices in three dimensions. The input decides how large the numbers get, so
 // every result is either exact or an Overflow.
+import ./geometry { linear, point }
 
 pub type Vector = [Int; 3]
 
@@ -42,6 +43,8 @@ pub fn dot(a: Vector, b: Vector) -> Int {
 
 // Returns the matrix times a column vector.
 pub fn apply(matrix: Matrix, vector: Vector) -> Vector {
+  claim if succeeds { point(result) == linear(matrix).apply(point(vector)) }
+
   [dot(matrix[0], vector), dot(matrix[1], vector), dot(matrix[2], vector)]
 }
 
@@ -50,6 +53,8 @@ pub fn transpose(m: Matrix) -> Matrix {
 }
 
 pub fn product(left: Matrix, right: Matrix) -> Matrix {
+  claim if succeeds { linear(result) == linear(left).after(linear(right)) }
+
   columns = transpose(right)
   [apply(columns, left[0]), apply(columns, left[1]), apply(columns, left[2])]
 }

@@ -59,3 +59,54 @@ pub proof fn combination_is_linear(rows: Linear, base: Point, factor: Int, step:
   claim rows.combination(base.plus(step.times(factor)))
     == rows.combination(base).plus(rows.combination(step).times(factor))
 }
+
+// The map that applies `first`, and then this one.
+pub spec fn Linear.after(self, first: Linear) -> Linear {
+  opaque
+
+  Linear { a: first.combination(@a), b: first.combination(@b), c: first.combination(@c) }
+}
+
+proof fn after_applies_both(second: Linear, first: Linear, to: Point) {
+  claim second.after(first).apply(to) == second.apply(first.apply(to))
+}
+
+proof fn after_combines_both(second: Linear, first: Linear, multiples: Point) {
+  claim second.after(first).combination(multiples)
+    == first.combination(second.combination(multiples))
+
+  unfold second.after(first)
+}
+
+proof fn linear_is_associative(third: Linear, second: Linear, first: Linear) {
+  claim third.after(second).after(first) == third.after(second.after(first))
+
+  unfold third.after(second)
+  unfold third.after(second).after(first)
+  unfold third.after(second.after(first))
+  after_combines_both(second, first, third.a)
+  after_combines_both(second, first, third.b)
+  after_combines_both(second, first, third.c)
+}
+
+// A symmetry operation, which takes a point x to map * x + shift.
+pub spec data Motion { map: Linear, shift: Point }
+
+pub spec fn translation(shift: Point) -> Motion { Motion { map: unchanged(), shift } }
+
+pub spec fn Motion.after(self, first: Motion) -> Motion {
+  Motion { map: @map.after(first.map), shift: @map.apply(first.shift).plus(@shift) }
+}
+
+pub proof fn after_is_associative(third: Motion, second: Motion, first: Motion) {
+  claim third.after(second).after(first) == third.after(second.after(first))
+
+  linear_is_associative(third.map, second.map, first.map)
+  after_applies_both(third.map, second.map, first.shift)
+  apply_is_linear(third.map, second.map.apply(first.shift), 1, second.shift)
+}
+
+pub proof fn unchanged_is_neutral(map: Linear) {
+  claim map.after(unchanged()) == map and unchanged().after(map) == map
+  claim map.apply(origin()) == origin()
+}

@@ -64,6 +64,13 @@ spec fn Preimage.has_first(self, rows: Matrix, count: Int) -> Bool {
     and (count < 3 or @has(point(rows[2])))
 }
 
+// Whether it's inside just the sets that have both the other lattice and the vector.
+pub spec fn Lattice.is_spanned_by(self, other: Lattice, vector: Point) -> Bool {
+  every set: Preimage {
+    set.has_rows(@basis) == (set.has_rows(other.basis) and set.has(vector))
+  }
+}
+
 pub spec fn Lattice.as_preimage(self) -> Preimage {
   Preimage { map: geometry.unchanged(), lattice: self }
 }
@@ -158,12 +165,7 @@ pub fn Lattice.including(self, vector: Vector) -> Lattice {
     prove result.as_preimage().has_rows(result.basis)
   }
 
-  // It's the smallest, since it's inside whatever has both.
-  claim if succeeds {
-    every set: Preimage {
-      set.has_rows(result.basis) == (set.has_rows(@basis) and set.has(point(vector)))
-    }
-  }
+  claim if succeeds { result.is_spanned_by(self, point(vector)) }
 
   var basis = @basis, extra = reduce_first(@basis, 3, vector)
   for axis in reverse 0..3 {

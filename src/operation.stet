@@ -1,4 +1,5 @@
 import ./exact { Matrix, Vector }
+import ./geometry { Motion, linear, point }
 
 // The symmetry operation that takes a point x to rotation * x + translation. As usual in
 // crystallography, a "rotation" may also be a mirror or a rotoinversion.
@@ -7,8 +8,14 @@ import ./exact { Matrix, Vector }
 // edges, with one denominator for the whole run, so that they're integers.
 pub data Operation { rotation: Matrix, translation: Vector }
 
+pub spec fn Operation.motion(self) -> Motion {
+  Motion { map: linear(@rotation), shift: point(@translation) }
+}
+
 // Returns the operation that applies `first`, and then this one.
 pub fn Operation.after(self, first: Operation) -> Operation {
+  claim if succeeds { result.motion() == @motion().after(first.motion()) }
+
   Operation {
     rotation: exact.product(@rotation, first.rotation),
     translation: exact.add(exact.apply(@rotation, first.translation), @translation),
