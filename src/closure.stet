@@ -1,5 +1,9 @@
 // Works out a whole space group from its generators.
+part proofs/closure
+
+import ./cosets { Cosets }
 import ./exact { Matrix, Vector }
+import ./geometry { Motion, Point, linear, origin, point, translation }
 import ./lattice { Lattice }
 import ./operation { Operation }
 import ./point_group
@@ -13,6 +17,34 @@ pub data Generators { lattice: Lattice, operations: List<Operation> }
 // A space group: all of its translations, and one operation for each rotation. The operations are
 // sorted and reduced by the lattice, so two closures are equal just if they're the same group.
 pub type Closure { pub readonly lattice: Lattice, pub readonly operations: List<Operation> }
+  claim is_tidy(@lattice, @operations)
+  claim Cosets { lattice: @lattice, operations: @operations }.is_closed()
+
+spec fn is_tidy(lattice: Lattice, operations: [Operation]) -> Bool {
+  opaque
+
+  operations.strictly_sorted((a, b) => a.rotation < b.rotation)
+    and every operation in operations { lattice.is_reduced(operation.translation) }
+}
+
+pub spec fn Closure.members(self) -> Cosets {
+  Cosets { lattice: @lattice, operations: @operations }
+}
+
+// Whether every member of the other group is one of this one's.
+pub spec fn Closure.includes(self, other: Closure) -> Bool {
+  opaque
+
+  every motion: Motion {
+    if other.members().contains(motion) { @members().contains(motion) }
+  }
+}
+
+// Whether all of the generators are members.
+pub spec fn Closure.contains_all(self, generators: Generators) -> Bool {
+  @lattice.includes(generators.lattice)
+    and every operation in generators.operations { @members().contains(operation.motion()) }
+}
 
 Closure is Equal
 
@@ -30,46 +62,162 @@ pub data Products {
 }
 
 pub fn products_of(operations: [Operation]) -> Products {
+  claim if succeeds { result.are_all_of(operations) }
+
   var found = Products { translations: Map.of_pairs([(exact.identity, exact.zero)]), offsets: [] }
   var pending = Deque<Operation>()
   pending.push_back(Operation { rotation: exact.identity, translation: exact.zero })
+  proof implies_identity(operations)
   while pending.pop_front() is some(known) {
-    for operation in operations {
+    invariant found.translations.get(exact.identity) == exact.zero
+      and found.is_implied_by(operations)
+    invariant every waiting in pending.items() { implies(operations, waiting.motion()) }
+    invariant every rotation, translation in found.translations {
+      pending.items().has(Operation { rotation, translation })
+        or found.covers_next(motion_of(rotation, translation), operations)
+    }
+
+    for at, operation in operations {
+      invariant found.translations.get(exact.identity) == exact.zero
+        and found.is_implied_by(operations)
+      invariant every waiting in pending.items() { implies(operations, waiting.motion()) }
+      invariant found.covers_next(known.motion(), operations[..at])
+      invariant every rotation, translation in found.translations {
+        Operation { rotation, translation } == known
+          or pending.items().has(Operation { rotation, translation })
+          or found.covers_next(motion_of(rotation, translation), operations)
+      }
+
       product = known.after(operation)
-      if found.translations.get(product.rotation) is some(first) {
-        found.offsets.push(exact.subtract(product.translation, first))
-        continue
-      }
-
-      // The trace gives away a matrix whose powers grow quickly, before they can overflow.
-      if found.translations.size == max_order or exact.trace_of(product.rotation).abs() > 3 {
-        fail InfinitePointGroup {}
-      }
-
-      found.translations[product.rotation] = product.translation
-      pending.push_back(product)
+      proof implies_product(operations, known.motion(), operation)
+      spec before = found
+      is_new = found.add(product)
+      proof stays_implied(operations, before, product, found)
+      if is_new { pending.push_back(product) }
     }
   }
 
   found
 }
 
-pub fn Closure.of(generators: Generators) -> Closure {
-  products = products_of(generators.operations)
-  var lattice = generators.lattice
-  for offset in products.offsets { lattice = lattice.including(offset) }
-  for rotation, _ in products.translations {
-    for vector in generators.lattice.basis {
-      lattice = lattice.including(exact.apply(rotation, vector))
+// Returns true if the product is the first with its rotation.
+fn Products.add(edit self, product: Operation) -> Bool {
+  claim if succeeds {
+    result == not (old @translations).has(product.rotation) and is_added(old self, product, self)
+  }
+
+  claim if succeeds { @covers(product.motion()) }
+  claim if succeeds {
+    every motion: Motion {
+      if (old self).covers(motion) { @covers(motion) }
     }
   }
 
-  operations = products.translations.map((rotation, translation) => Operation {
+  if @translations.get(product.rotation) is some(first) {
+    @offsets.push(exact.subtract(product.translation, first))
+    return false
+  }
+
+  // The trace gives away a matrix whose powers grow quickly, before they can overflow.
+  if @translations.size == max_order or exact.trace_of(product.rotation).abs() > 3 {
+    fail InfinitePointGroup {}
+  }
+
+  @translations[product.rotation] = product.translation
+  true
+}
+
+pub fn Closure.of(generators: Generators) -> Closure {
+  // It's the smallest group that has the generators.
+  claim if succeeds { result.contains_all(generators) }
+  claim if succeeds {
+    every other: Closure {
+      if other.contains_all(generators) { other.includes(result) }
+    }
+  }
+
+  products = products_of(generators.operations)
+  lattice = products.lattice_with(generators)
+  operations = products.reduced_by(lattice)
+  spec members = Cosets { lattice, operations }
+  proof is_generated(generators, products, members)
+  group = Closure { lattice, operations }
+  proof is_smallest(generators, group)
+  group
+}
+
+// Returns the lattice of the whole group. The products have to be the generators'.
+fn Products.lattice_with(self, generators: Generators) -> Lattice {
+  proved require @is_implied_by(generators.operations)
+  claim if succeeds {
+    generators.imply_lattice(result) and @fit(generators.lattice, result)
+  }
+
+  var lattice = generators.lattice
+  proof implies_own_lattice(generators)
+  for at, offset in @offsets {
+    invariant generators.imply_lattice(lattice)
+    invariant every done in @offsets[..at] { lattice.contains(point(done)) }
+
+    spec before = lattice
+    lattice = lattice.including(offset)
+    proof implies_offset(generators, point(offset))
+    proof grows(generators, before, point(offset), lattice)
+  }
+
+  for rotation, first in @translations {
+    invariant generators.imply_lattice(lattice)
+    invariant every offset in @offsets { lattice.contains(point(offset)) }
+    invariant every done, _ in @translations {
+      _rest.has(done) or has_images(lattice, done, generators.lattice.basis, 3)
+    }
+
+    spec earlier = lattice
+    for at, vector in generators.lattice.basis {
+      invariant generators.imply_lattice(lattice)
+      invariant every known: Point {
+        if earlier.contains(known) { lattice.contains(known) }
+      }
+
+      invariant has_images(lattice, rotation, generators.lattice.basis, at)
+
+      spec before = lattice
+      image = exact.apply(rotation, vector)
+      lattice = lattice.including(image)
+      proof implies_image(generators, motion_of(rotation, first), point(vector))
+      proof grows(generators, before, point(image), lattice)
+    }
+  }
+
+  lattice
+}
+
+// Returns one operation for each rotation, in order.
+fn Products.reduced_by(self, lattice: Lattice) -> List<Operation> {
+  claim if succeeds { is_tidy(lattice, result) and @are_listed(lattice, result) }
+
+  operations = @translations.map((rotation, translation) => Operation {
     rotation,
     translation: lattice.reduce(translation),
   })
 
-  Closure { lattice, operations: operations.sorted_by(operation => operation.rotation) }
+  prove operations.size == @translations.size
+  prove every at, entry in @translations.entry_list() {
+    operations[at].rotation == entry.key
+      and lattice.is_reduced(operations[at].translation)
+      and lattice.contains(point(operations[at].translation).minus(point(entry.value)))
+  }
+
+  sorted = in_order(operations)
+  proof is_listed_in_order(self, lattice, operations, sorted)
+  sorted
+}
+
+fn in_order(operations: [Operation]) -> List<Operation> {
+  claim is_permutation(result, operations)
+  claim result.sorted((a, b) => a.rotation < b.rotation)
+
+  operations.sorted_by(operation => operation.rotation)
 }
 
 // Returns the order of the point group, which is the number of operations in a primitive cell.
