@@ -1,5 +1,5 @@
 // Works out a whole space group from its generators.
-part proofs/closure
+part proofs/closure, proofs/key
 
 import ./cosets { Cosets }
 import ./exact { Matrix, Vector }
@@ -226,17 +226,30 @@ pub fn Closure.order(self) -> Int { @operations.size }
 pub fn Closure.rotations(self) -> List<Matrix> { @operations.map(operation => operation.rotation) }
 
 pub fn Closure.operation_with(self, rotation: Matrix) -> Operation? {
+  claim if result is some(found) {
+    found.rotation == rotation and @operations.has(found)
+  } else {
+    every operation in @operations { operation.rotation != rotation }
+  }
+
   found = try @operations.first_where(operation => operation.rotation == rotation)
   found
 }
 
 pub fn Closure.has(self, operation: Operation) -> Bool {
+  claim if succeeds { result == @members().contains(operation.motion()) }
+
+  proof finds_rotation(self, operation.rotation)
   own = @operation_with(operation.rotation) else return false
-  @lattice.reduce(operation.translation) == own.translation
+  reduced = @lattice.reduce(operation.translation)
+  proof is_member_if_same(self, own, operation, reduced)
+  reduced == own.translation
 }
 
 // Returns whether the generators' whole group is inside this one.
 pub fn Closure.has_all(self, generators: Generators) -> Bool {
+  claim if succeeds { result == @contains_all(generators) }
+
   generators.lattice.basis.all(vector => @lattice.has(vector))
     and generators.operations.all(operation => @has(operation))
 }
@@ -254,4 +267,25 @@ pub fn Closure.generators_over(self, rotations: [Matrix]) -> Generators {
     rotation => @operation_with(rotation) else panic("the rotation is one of the group's")
   )
   Generators { lattice: @lattice, operations }
+}
+
+// Two lists of generators have the same key if each is inside the other's group.
+pub proof fn group_has_one_key(first: Generators, second: Generators) {
+  claim if Closure.of(first) returns a and Closure.of(second) returns b and a.key() returns key {
+    if a.contains_all(second) and b.contains_all(first) { b.key() == key }
+  }
+
+  closures_go_by_members()
+}
+
+// In particular, neither their order nor any repeats matter.
+pub proof fn listing_is_ignored(first: Generators, second: Generators) {
+  require first.lattice == second.lattice
+  require every operation in first.operations { second.operations.has(operation) }
+  require every operation in second.operations { first.operations.has(operation) }
+  claim if Closure.of(first) returns a and Closure.of(second) returns b and a.key() returns key {
+    b.key() == key
+  }
+
+  group_has_one_key(first, second)
 }

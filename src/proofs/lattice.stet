@@ -33,6 +33,16 @@ pub proof fn contains_sum(lattice: Lattice, base: Point, factor: Int, step: Poin
   }
 }
 
+pub proof fn contains_opposite(lattice: Lattice, vector: Point) {
+  claim lattice.contains(origin().minus(vector)) == lattice.contains(vector)
+
+  contains_basis(lattice)
+  if lattice.contains(vector) { contains_sum(lattice, origin(), -1, vector) }
+  if lattice.contains(origin().minus(vector)) {
+    contains_sum(lattice, origin(), -1, origin().minus(vector))
+  }
+}
+
 // Of the points in a cell, only its corner is in the lattice.
 proof fn differ_by_nothing(lattice: Lattice, first: Vector, second: Vector) {
   require lattice.is_reduced(first), lattice.is_reduced(second)
