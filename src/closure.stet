@@ -257,12 +257,28 @@ pub fn Closure.has_all(self, generators: Generators) -> Bool {
 // Returns the group's canonical generators: its lattice, and its operations for the point group's
 // canonical generators. All sets of generators of one group lead to the same ones.
 pub fn Closure.key(self) -> Generators {
-  @generators_over(point_group.canonical_generators(@rotations()))
+  // They generate this group: it's the smallest that has them.
+  claim if succeeds { @contains_all(result) }
+  claim if succeeds {
+    every other: Closure {
+      if other.contains_all(result) { other.includes(self) }
+    }
+  }
+
+  rotations = point_group.canonical_generators(@rotations())
+  key = @generators_over(rotations)
+  proof is_generated_by_key(self, rotations, key)
+  key
 }
 
 // Returns generators for the subgroup that has the whole lattice, and the point group that some of
 // this group's rotations generate.
 pub fn Closure.generators_over(self, rotations: [Matrix]) -> Generators {
+  claim result.lattice == @lattice and result.operations.size == rotations.size
+  claim every at, operation in result.operations {
+    operation.rotation == rotations[at] and @operations.has(operation)
+  }
+
   operations = rotations.map(
     rotation => @operation_with(rotation) else panic("the rotation is one of the group's")
   )
@@ -288,4 +304,17 @@ pub proof fn listing_is_ignored(first: Generators, second: Generators) {
   }
 
   group_has_one_key(first, second)
+}
+
+// A key leads back to its own group.
+pub proof fn key_gives_group_back(group: Closure) {
+  claim if group.key() returns key and Closure.of(key) returns again { again == group }
+
+  closures_go_by_members()
+}
+
+pub proof fn no_other_group_has_key(first: Closure, second: Closure) {
+  claim if first.key() returns a and second.key() returns b and a == b { first == second }
+
+  closures_go_by_members()
 }

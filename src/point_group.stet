@@ -1,5 +1,8 @@
 // Finite groups of integer matrices.
+part proofs/point_group
+
 import ./exact { Matrix }
+import ./geometry { linear }
 
 // A subgroup of a point group, with its canonical generators.
 pub data Subgroup { generators: List<Matrix>, rotations: Set<Matrix> }
@@ -45,13 +48,47 @@ fn Subgroup.is_below(self, other: Subgroup) -> Bool {
   @rotations.size < other.rotations.size and other.rotations.has_all(@rotations)
 }
 
+// Whether the list has the identity, and the product of any two of its matrices.
+pub spec fn is_closed(group: [Matrix]) -> Bool {
+  opaque
+
+  group.has(exact.identity) and every left in group {
+    every right in group {
+      any product in group { linear(product) == linear(left).after(linear(right)) }
+    }
+  }
+}
+
+// Whether every group that has the generators has the rotation too.
+pub spec fn generates(generators: [Matrix], rotation: Matrix) -> Bool {
+  opaque
+
+  every group: List<Matrix> {
+    if is_closed(group) and every generator in generators { group.has(generator) } {
+      group.has(rotation)
+    }
+  }
+}
+
 // Returns generators that depend only on which rotations the group has. It goes through them in a
 // fixed order, and keeps each one that the earlier ones don't generate.
 pub fn canonical_generators(rotations: [Matrix]) -> List<Matrix> {
+  claim if succeeds {
+    every rotation in rotations { generates(result, rotation) }
+  }
+
   ranked = rotations.map(rotation => (rank(rotation), rotation)).sorted()
+  prove every rotation in rotations {
+    any entry in ranked { entry.1 == rotation }
+  }
+
   var generators = List<Matrix>(), reached = generated_by([])
-  for (_, rotation) in ranked {
+  for at, (_, rotation) in ranked {
+    invariant every known in reached { generates(generators, known) }
+    invariant every done in ranked[..at] { generates(generators, done.1) }
+
     if reached.has(rotation) { continue }
+    proof generates_more(generators, rotation)
     generators.push(rotation)
     reached = generated_by(generators)
   }
@@ -66,10 +103,22 @@ fn rank(rotation: Matrix) -> Int {
 }
 
 fn generated_by(generators: [Matrix]) -> Set<Matrix> {
+  claim if succeeds {
+    every rotation in result { generates(generators, rotation) }
+  }
+
   var found = Set.of([exact.identity]), pending: List<Matrix> = [exact.identity]
+  proof generates_identity(generators)
   while pending.pop() is some(known) {
+    invariant every rotation in found { generates(generators, rotation) }
+    invariant every rotation in pending { generates(generators, rotation) }
+
     for generator in generators {
+      invariant every rotation in found { generates(generators, rotation) }
+      invariant every rotation in pending { generates(generators, rotation) }
+
       product = exact.product(known, generator)
+      proof generates_product(generators, known, generator, product)
       if found.has(product) { continue }
       found.add(product)
       pending.push(product)
