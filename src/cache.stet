@@ -37,6 +37,7 @@ pub fn Cache.used_bytes(self) -> Int { @closures.max_weight - @closures.free_wei
 // longest.
 pub fn Cache.closure_of(edit self, key: Generators) -> Frozen<Closure> {
   claim if succeeds { computed_closure(key) == some(result) } else { computed_closure(key) is none }
+  claim if succeeds { result.is_generated_by(key) }
   claim @closures.max_weight == old @closures.max_weight
 
   if @closures.get(key) is some(known) {

@@ -15,6 +15,7 @@ pub type Chain {
 }
   claim @index == product_of(@step_indexes)
   claim is_index(@index, @top, @last)
+  claim @top.includes(@last)
 
 pub table Rejection | message: Str {
   wrong_order       | "its closure has the wrong number of operations"
@@ -39,8 +40,10 @@ pub fn Chain.starting_at(top: Frozen<Closure>) -> Chain {
 
 pub fn Chain.depth(self) -> Int { @step_indexes.size }
 
-// Returns the chain with one more step. `subgroup` is the closure of that step's generators.
+// Returns the chain with one more step.
 pub fn Chain.extended(self, step: Step, subgroup: Frozen<Closure>) -> Chain {
+  proved require subgroup.is_generated_by(step.subgroup)
+  claim if succeeds { @last.includes(subgroup) }
   claim if succeeds {
     @last.operations.size == step.point_ratio * subgroup.operations.size
       and subgroup.lattice.exact_volume() == step.enlargement * @last.lattice.exact_volume()

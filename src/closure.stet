@@ -46,6 +46,13 @@ pub spec fn Closure.contains_all(self, generators: Generators) -> Bool {
     and every operation in generators.operations { @members().contains(operation.motion()) }
 }
 
+// Whether it's the smallest group that has the generators.
+pub spec fn Closure.is_generated_by(self, generators: Generators) -> Bool {
+  @contains_all(generators) and every other: Closure {
+    if other.contains_all(generators) { other.includes(self) }
+  }
+}
+
 Closure is Equal
 
 // The generators' rotations have infinitely many products, so they aren't a space group's.
@@ -128,13 +135,7 @@ fn Products.add(edit self, product: Operation) -> Bool {
 }
 
 pub fn Closure.of(generators: Generators) -> Closure {
-  // It's the smallest group that has the generators.
-  claim if succeeds { result.contains_all(generators) }
-  claim if succeeds {
-    every other: Closure {
-      if other.contains_all(generators) { other.includes(result) }
-    }
-  }
+  claim if succeeds { result.is_generated_by(generators) }
 
   products = products_of(generators.operations)
   lattice = products.lattice_with(generators)
@@ -257,13 +258,7 @@ pub fn Closure.has_all(self, generators: Generators) -> Bool {
 // Returns the group's canonical generators: its lattice, and its operations for the point group's
 // canonical generators. All sets of generators of one group lead to the same ones.
 pub fn Closure.key(self) -> Generators {
-  // They generate this group: it's the smallest that has them.
-  claim if succeeds { @contains_all(result) }
-  claim if succeeds {
-    every other: Closure {
-      if other.contains_all(result) { other.includes(self) }
-    }
-  }
+  claim if succeeds { @is_generated_by(result) }
 
   rotations = point_group.canonical_generators(@rotations())
   key = @generators_over(rotations)
