@@ -76,8 +76,6 @@ pub fn products_of(operations: [Operation]) -> Products {
   pending.push_back(Operation { rotation: exact.identity, translation: exact.zero })
   proof implies_identity(operations)
   while pending.pop_front() is some(known) {
-    invariant found.translations.get(exact.identity) == exact.zero
-      and found.is_implied_by(operations)
     invariant every waiting in pending.items() { implies(operations, waiting.motion()) }
     invariant every rotation, translation in found.translations {
       pending.items().has(Operation { rotation, translation })
@@ -87,7 +85,6 @@ pub fn products_of(operations: [Operation]) -> Products {
     for at, operation in operations {
       invariant found.translations.get(exact.identity) == exact.zero
         and found.is_implied_by(operations)
-      invariant every waiting in pending.items() { implies(operations, waiting.motion()) }
       invariant found.covers_next(known.motion(), operations[..at])
       invariant every rotation, translation in found.translations {
         Operation { rotation, translation } == known
@@ -155,19 +152,14 @@ fn Products.lattice_with(self, generators: Generators) -> Lattice {
   }
 
   var lattice = generators.lattice
-  proof implies_own_lattice(generators)
-  for at, offset in @offsets {
+  for offset in @offsets {
     invariant generators.imply_lattice(lattice)
-    invariant every done in @offsets[..at] { lattice.contains(point(done)) }
 
-    spec before = lattice
     lattice = lattice.including(offset)
     proof implies_offset(generators, point(offset))
-    proof grows(generators, before, point(offset), lattice)
   }
 
   for rotation, first in @translations {
-    invariant generators.imply_lattice(lattice)
     invariant every offset in @offsets { lattice.contains(point(offset)) }
     invariant every done, _ in @translations {
       _rest.has(done) or has_images(lattice, done, generators.lattice.basis, 3)
@@ -175,7 +167,6 @@ fn Products.lattice_with(self, generators: Generators) -> Lattice {
 
     spec earlier = lattice
     for at, vector in generators.lattice.basis {
-      invariant generators.imply_lattice(lattice)
       invariant every known: Point {
         if earlier.contains(known) { lattice.contains(known) }
       }
@@ -202,16 +193,13 @@ fn Products.reduced_by(self, lattice: Lattice) -> List<Operation> {
     translation: lattice.reduce(translation),
   })
 
-  prove operations.size == @translations.size
   prove every at, entry in @translations.entry_list() {
     operations[at].rotation == entry.key
       and lattice.is_reduced(operations[at].translation)
       and lattice.contains(point(operations[at].translation).minus(point(entry.value)))
   }
 
-  sorted = in_order(operations)
-  proof is_listed_in_order(self, lattice, operations, sorted)
-  sorted
+  in_order(operations)
 }
 
 fn in_order(operations: [Operation]) -> List<Operation> {

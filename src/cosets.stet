@@ -70,14 +70,6 @@ pub proof fn members_differ(set: Cosets, member: Motion, other: Motion) {
   }
 }
 
-pub proof fn absorbs_identity(set: Cosets) {
-  claim set.absorbs(translation(origin()))
-
-  prove every member: Motion { member.after(translation(origin())) == member } by {
-    geometry.unchanged_is_neutral(member.map)
-  }
-}
-
 pub proof fn absorbs_product(set: Cosets, second: Motion, first: Motion) {
   require set.absorbs(second), set.absorbs(first)
   claim set.absorbs(second.after(first))
@@ -86,7 +78,6 @@ pub proof fn absorbs_product(set: Cosets, second: Motion, first: Motion) {
     if set.contains(member) { set.contains(member.after(second.after(first))) }
   } by {
     geometry.after_is_associative(member, second, first)
-    prove set.contains(member.after(second))
   }
 }
 
@@ -95,7 +86,6 @@ proof fn member_absorbs_shift(set: Cosets, member: Motion, shift: Point) {
   claim set.contains(member.after(translation(shift)))
     == Preimage { map: member.map, lattice: set.lattice }.has(shift)
 
-  geometry.unchanged_is_neutral(member.map)
   members_differ(set, member, member.after(translation(shift)))
 }
 
@@ -107,7 +97,6 @@ pub proof fn absorbs_difference(set: Cosets, first: Motion, second: Motion) {
   prove every member: Motion {
     if set.contains(member) { set.contains(member.after(translation(difference))) }
   } by {
-    prove set.contains(member.after(first)) and set.contains(member.after(second))
     members_differ(set, member.after(second), member.after(first))
     geometry.apply_is_linear(member.map, first.shift, -1, second.shift)
     member_absorbs_shift(set, member, difference)
@@ -122,6 +111,7 @@ pub proof fn absorbs_translation(set: Cosets, vectors: Lattice, shift: Point) {
   prove every member: Motion {
     if set.contains(member) { set.contains(member.after(translation(shift))) }
   } by {
+    // The shifts that a member absorbs are a preimage, which has the rows, and so their sums.
     member_absorbs_shift(set, member, rows.a)
     member_absorbs_shift(set, member, rows.b)
     member_absorbs_shift(set, member, rows.c)
@@ -145,6 +135,7 @@ pub proof fn absorbs_larger(set: Cosets, smaller: Lattice, shift: Point, larger:
         and set.contains(member.after(translation(rows.c)))
     }
   } by {
+    // The shifts that a member absorbs are a preimage, which has all that spans the new rows.
     member_absorbs_shift(set, member, before.a)
     member_absorbs_shift(set, member, before.b)
     member_absorbs_shift(set, member, before.c)
@@ -162,5 +153,4 @@ pub proof fn closed_absorbs_members(set: Cosets, motion: Motion) {
 
   geometry.unchanged_is_neutral(motion.map)
   geometry.unchanged_applies(motion.shift)
-  prove translation(origin()).after(motion) == motion
 }

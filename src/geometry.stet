@@ -74,16 +74,12 @@ proof fn after_applies_both(second: Linear, first: Linear, to: Point) {
 proof fn after_combines_both(second: Linear, first: Linear, multiples: Point) {
   claim second.after(first).combination(multiples)
     == first.combination(second.combination(multiples))
-
-  unfold second.after(first)
 }
 
 proof fn linear_is_associative(third: Linear, second: Linear, first: Linear) {
   claim third.after(second).after(first) == third.after(second.after(first))
 
-  unfold third.after(second)
-  unfold third.after(second).after(first)
-  unfold third.after(second.after(first))
+  // It holds row by row.
   after_combines_both(second, first, third.a)
   after_combines_both(second, first, third.b)
   after_combines_both(second, first, third.c)

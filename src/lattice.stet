@@ -30,6 +30,7 @@ pub spec fn is_combination(vector: Vector, multiples: Vector, basis: Matrix) -> 
   }
 }
 
+// Whether the vector is a sum of whole multiples of the basis vectors.
 pub spec fn Lattice.contains(self, vector: Point) -> Bool {
   opaque
 
@@ -41,6 +42,7 @@ pub spec fn Lattice.includes(self, other: Lattice) -> Bool {
   @contains(rows.a) and @contains(rows.b) and @contains(rows.c)
 }
 
+// Whether the vector is in the box that has one point of each coset.
 pub spec fn Lattice.is_reduced(self, vector: Vector) -> Bool {
   0 <= vector[0] < @basis[0][0] and 0 <= vector[1] < @basis[1][1] and 0 <= vector[2] < @basis[2][2]
 }
@@ -102,9 +104,7 @@ pub fn Lattice.reduce(self, vector: Vector) -> Vector {
 
   proof is_own_preimage(self)
   proof contains_basis(self)
-  reduced = reduce_first(@basis, 3, vector)
-  prove @as_preimage().has_rows(@basis)
-  reduced
+  reduce_first(@basis, 3, vector)
 }
 
 pub fn Lattice.has(self, vector: Vector) -> Bool {
@@ -113,7 +113,6 @@ pub fn Lattice.has(self, vector: Vector) -> Bool {
   reduced = @reduce(vector)
   proof {
     moved = point(reduced).minus(point(vector))
-    contains_basis(self)
     contains_sum(self, origin(), -1, moved)
     if @contains(point(vector)) {
       contains_sum(self, moved, 1, point(vector))
@@ -175,9 +174,6 @@ pub fn Lattice.including(self, vector: Vector) -> Lattice {
 
     // This is Euclid's algorithm on one coordinate. Reducing the others keeps them small.
     while extra[axis] != 0 {
-      invariant is_triangular(basis) and every later in axis + 1..3 { extra[later] == 0 }
-      invariant span_alike(basis, extra, @basis, vector)
-
       swap(edit basis[axis], edit extra)
       extra = reduce_first(basis, axis + 1, extra)
     }
@@ -220,14 +216,8 @@ fn reduce_first(basis: Matrix, count: Int, vector: Vector) -> Vector {
   }
 
   var rest = vector
-  prove every set: Preimage { set.has(origin()) } by { preimage_origin(set) }
+  prove every set: Preimage { set.has(origin()) }
   for axis in reverse 0..count {
-    invariant every set: Preimage {
-      if 0 <= count <= 3 and set.has_first(basis, count) {
-        set.has(point(rest).minus(point(vector))) and set.has(point(rest)) == set.has(point(vector))
-      }
-    }
-
     invariant if is_triangular(basis) and 0 <= count <= 3 {
       (every done in axis..count { 0 <= rest[done] < basis[done][done] })
         and every later in count..3 { rest[later] == vector[later] }

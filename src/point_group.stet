@@ -78,9 +78,6 @@ pub fn canonical_generators(rotations: [Matrix]) -> List<Matrix> {
   }
 
   ranked = rotations.map(rotation => (rank(rotation), rotation)).sorted()
-  prove every rotation in rotations {
-    any entry in ranked { entry.1 == rotation }
-  }
 
   var generators = List<Matrix>(), reached = generated_by([])
   for at, (_, rotation) in ranked {
@@ -88,7 +85,6 @@ pub fn canonical_generators(rotations: [Matrix]) -> List<Matrix> {
     invariant every done in ranked[..at] { generates(generators, done.1) }
 
     if reached.has(rotation) { continue }
-    proof generates_more(generators, rotation)
     generators.push(rotation)
     reached = generated_by(generators)
   }
@@ -108,9 +104,7 @@ fn generated_by(generators: [Matrix]) -> Set<Matrix> {
   }
 
   var found = Set.of([exact.identity]), pending: List<Matrix> = [exact.identity]
-  proof generates_identity(generators)
   while pending.pop() is some(known) {
-    invariant every rotation in found { generates(generators, rotation) }
     invariant every rotation in pending { generates(generators, rotation) }
 
     for generator in generators {

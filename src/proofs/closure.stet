@@ -59,8 +59,6 @@ spec fn is_added(before: Products, product: Operation, after: Products) -> Bool 
 
 proof fn implies_identity(operations: [Operation]) {
   claim implies(operations, motion_of(exact.identity, exact.zero))
-
-  prove every set: Cosets { set.absorbs(translation(origin())) } by { cosets.absorbs_identity(set) }
 }
 
 proof fn implies_product(operations: [Operation], known: Motion, operation: Operation) {
@@ -154,42 +152,6 @@ spec fn Products.are_listed(self, vectors: Lattice, operations: [Operation]) -> 
     }
 }
 
-proof fn is_listed_in_order(
-  products: Products,
-  vectors: Lattice,
-  given: [Operation],
-  sorted: [Operation],
-) {
-  require given.size == products.translations.size
-  require every at, entry in products.translations.entry_list() {
-    given[at].rotation == entry.key
-      and vectors.is_reduced(given[at].translation)
-      and vectors.contains(point(given[at].translation).minus(point(entry.value)))
-  }
-
-  require is_permutation(sorted, given), sorted.sorted((a, b) => a.rotation < b.rotation)
-  claim products.are_listed(vectors, sorted)
-  claim is_tidy(vectors, sorted)
-
-  prove products.are_listed(vectors, given)
-  prove given.all_distinct(operation => operation.rotation)
-
-  permutation_distinct(sorted, given, operation => operation.rotation)
-  prove every operation in given { vectors.is_reduced(operation.translation) }
-  prove every operation in sorted { vectors.is_reduced(operation.translation) }
-  is_strictly_sorted(sorted)
-}
-
-proof fn is_strictly_sorted(operations: [Operation]) {
-  require operations.all_distinct(operation => operation.rotation)
-  require operations.sorted((a, b) => a.rotation < b.rotation)
-  claim operations.strictly_sorted((a, b) => a.rotation < b.rotation)
-}
-
-proof fn implies_own_lattice(generators: Generators) {
-  claim generators.imply_lattice(generators.lattice)
-}
-
 proof fn implies_offset(generators: Generators, offset: Point) {
   require implies(generators.operations, translation(offset))
   claim generators.imply(translation(offset))
@@ -200,7 +162,6 @@ proof fn implies_image(generators: Generators, known: Motion, vector: Point) {
   require any row in generators.lattice.basis { point(row) == vector }
   claim generators.imply(translation(known.map.apply(vector)))
 
-  geometry.unchanged_is_neutral(known.map)
   prove every set: Cosets {
     if generators.keep(set) { set.absorbs(translation(known.map.apply(vector))) }
   } by {
@@ -231,11 +192,10 @@ proof fn has_first_product(products: Products, members: Cosets, rotation: Matrix
   require products.translations.get(rotation) == first
   claim members.contains(motion_of(rotation, first))
 
-  unfold members.shift_with(linear(rotation))
   prove members.shift_with(linear(rotation)) is some(shift)
     and members.lattice.contains(shift.minus(point(first)))
+
   if members.shift_with(linear(rotation)) is some(shift) {
-    lattice.contains_basis(members.lattice)
     lattice.contains_sum(members.lattice, origin(), -1, shift.minus(point(first)))
   }
 }
@@ -251,7 +211,6 @@ proof fn has_covered(products: Products, members: Cosets, motion: Motion) {
   require every offset in products.offsets { members.lattice.contains(point(offset)) }
   claim members.contains(motion)
 
-  unfold products.covers(motion)
   prove every rotation, first in products.translations {
     if linear(rotation) == motion.map
         and (point(first) == motion.shift
@@ -298,7 +257,6 @@ proof fn absorbs_given_vector(products: Products, members: Cosets, vector: Point
   prove every rotation, first in products.translations {
     members.contains(motion_of(rotation, first).after(translation(vector)))
   } by {
-    geometry.unchanged_is_neutral(linear(rotation))
     has_first_product(products, members, rotation, first)
     known = motion_of(rotation, first)
     cosets.members_differ(members, known, known.after(translation(vector)))
@@ -348,7 +306,6 @@ proof fn implies_member(
     cosets.members_differ(members, known, member)
     geometry.unchanged_is_neutral(known.map)
     geometry.unchanged_applies(known.shift)
-    prove translation(shift).after(known) == member
     prove every set: Cosets {
       if generators.keep(set) { set.absorbs(member) }
     } by {
@@ -387,7 +344,6 @@ proof fn is_generated(generators: Generators, products: Products, members: Coset
 proof fn has_translation(group: Closure, vector: Point) {
   claim group.members().contains(translation(vector)) == group.lattice.contains(vector)
 
-  unfold group.members().is_closed()
   cosets.members_differ(group.members(), translation(origin()), translation(vector))
 }
 
@@ -395,6 +351,8 @@ proof fn is_kept_by_members(group: Closure, generators: Generators) {
   claim generators.keep(group.members()) == group.contains_all(generators)
 
   rows = linear(generators.lattice.basis)
+
+  // The lattice counts through its three basis vectors.
   has_translation(group, rows.a)
   has_translation(group, rows.b)
   has_translation(group, rows.c)
@@ -418,6 +376,4 @@ proof fn is_smallest(generators: Generators, group: Closure) {
       cosets.closed_absorbs_members(other.members(), motion)
     }
   }
-
-  is_kept_by_members(group, generators)
 }

@@ -16,7 +16,6 @@ proof fn has_own(group: Closure, own: Operation) {
   claim group.members().contains(own.motion()) and group.lattice.is_reduced(own.translation)
 
   unfold is_tidy(group.lattice, group.operations)
-  unfold group.members().shift_with(linear(own.rotation))
   prove group.members().shift_with(linear(own.rotation)) == point(own.translation)
   lattice.contains_basis(group.lattice)
 }
@@ -43,7 +42,6 @@ proof fn includes_lattice(larger: Closure, smaller: Closure) {
     if smaller.lattice.contains(vector) { larger.lattice.contains(vector) }
   } by {
     has_translation(smaller, vector)
-    has_translation(larger, vector)
   }
 }
 
@@ -54,8 +52,6 @@ proof fn lists_operation(larger: Closure, smaller: Closure, operation: Operation
 
   has_own(smaller, operation)
   finds_rotation(larger, operation.rotation)
-  prove larger.members().contains(operation.motion())
-  lattice.contains_basis(larger.lattice)
   prove every own in larger.operations {
     if own.rotation == operation.rotation { own == operation }
   } by {
@@ -68,9 +64,12 @@ proof fn has_one_closure(first: Closure, second: Closure) {
   require first.includes(second), second.includes(first)
   claim first == second
 
+  // They have the same translations, and so the same basis.
   includes_lattice(first, second)
   includes_lattice(second, first)
   lattice.has_one_basis(first.lattice, second.lattice)
+
+  // So they list the same reduced operations, and those have only one order.
   prove every operation in first.operations { second.operations.has(operation) } by {
     lists_operation(second, first, operation)
   }
@@ -79,8 +78,6 @@ proof fn has_one_closure(first: Closure, second: Closure) {
     lists_operation(first, second, operation)
   }
 
-  unfold is_tidy(first.lattice, first.operations)
-  unfold is_tidy(second.lattice, second.operations)
   same_members_sorted(first.operations, second.operations, (a, b) => a.rotation < b.rotation)
 }
 
@@ -97,15 +94,11 @@ proof fn closures_go_by_members() {
 proof fn lists_rotation(group: Closure, member: Motion) {
   require group.members().contains(member)
   claim any own in group.operations { linear(own.rotation) == member.map }
-
-  unfold group.members().shift_with(member.map)
 }
 
 proof fn has_product(group: Closure, second: Motion, first: Motion) {
   require group.members().contains(second), group.members().contains(first)
   claim group.members().contains(second.after(first))
-
-  cosets.closed_absorbs_members(group.members(), first)
 }
 
 // If the other group has the lattice and one member, it has all the members with that rotation.
@@ -117,7 +110,6 @@ proof fn shares_coset(group: Closure, other: Closure, shared: Motion, member: Mo
 
   cosets.members_differ(group.members(), shared, member)
   lattice.includes_all(other.lattice, group.lattice, member.shift.minus(shared.shift))
-  cosets.members_differ(other.members(), shared, member)
 }
 
 // The rotations of the group's operations that the other group has too.
@@ -157,10 +149,7 @@ proof fn shared_rotations_are_closed(group: Closure, other: Closure) {
   claim point_group.is_closed(shared_rotations(group, other))
 
   rotations = shared_rotations(group, other)
-  unfold group.members().is_closed()
-  unfold other.members().is_closed()
   shares_rotation(group, other, translation(origin()))
-  prove rotations.has(exact.identity)
   prove every left in group.operations {
     every right in group.operations {
       if other.members().contains(left.motion()) and other.members().contains(right.motion()) {
@@ -174,7 +163,6 @@ proof fn shared_rotations_are_closed(group: Closure, other: Closure) {
     has_own(group, right)
     has_product(group, left.motion(), right.motion())
     has_product(other, left.motion(), right.motion())
-    shares_rotation(group, other, left.motion().after(right.motion()))
   }
 }
 
@@ -199,9 +187,7 @@ proof fn key_brings_group(group: Closure, rotations: [Matrix], key: Generators, 
     prove other.members().contains(key.operations[at].motion())
   }
 
-  prove every own in group.operations { shared.has(own.rotation) } by {
-    point_group.has_generated(shared, rotations, own.rotation)
-  }
+  prove every own in group.operations { shared.has(own.rotation) }
 
   prove every member: Motion {
     if group.members().contains(member) { other.members().contains(member) }

@@ -8,7 +8,6 @@ pub proof fn contains_combination(lattice: Lattice, multiples: Point) {
 pub proof fn contains_basis(lattice: Lattice) {
   claim lattice.contains(origin()) and lattice.includes(lattice)
 
-  contains_combination(lattice, origin())
   contains_combination(lattice, Point { x: 1, y: 0, z: 0 })
   contains_combination(lattice, Point { x: 0, y: 1, z: 0 })
   contains_combination(lattice, Point { x: 0, y: 0, z: 1 })
@@ -19,8 +18,6 @@ pub proof fn contains_sum(lattice: Lattice, base: Point, factor: Int, step: Poin
   claim lattice.contains(base.plus(step.times(factor)))
 
   rows = linear(lattice.basis)
-  unfold lattice.contains(base)
-  unfold lattice.contains(step)
   prove every m: Point {
     every n: Point {
       if rows.combination(m) == base and rows.combination(n) == step {
@@ -29,14 +26,12 @@ pub proof fn contains_sum(lattice: Lattice, base: Point, factor: Int, step: Poin
     }
   } by {
     geometry.combination_is_linear(rows, m, factor, n)
-    contains_combination(lattice, m.plus(n.times(factor)))
   }
 }
 
 pub proof fn contains_opposite(lattice: Lattice, vector: Point) {
   claim lattice.contains(origin().minus(vector)) == lattice.contains(vector)
 
-  contains_basis(lattice)
   if lattice.contains(vector) { contains_sum(lattice, origin(), -1, vector) }
   if lattice.contains(origin().minus(vector)) {
     contains_sum(lattice, origin(), -1, origin().minus(vector))
@@ -84,24 +79,20 @@ pub proof fn preimage_sum(set: Preimage, base: Point, factor: Int, step: Point) 
   }
 }
 
-pub proof fn preimage_origin(set: Preimage) {
-  claim set.has(origin())
-
-  unfold set.map.apply(origin())
-  contains_basis(set.lattice)
-}
+pub proof fn preimage_origin(set: Preimage) { claim set.has(origin()) }
 
 pub proof fn preimage_of_lattice(set: Preimage, lattice: Lattice, vector: Point) {
   require set.has_rows(lattice.basis), lattice.contains(vector)
   claim set.has(vector)
 
   rows = linear(lattice.basis)
-  unfold lattice.contains(vector)
   prove every m: Point {
     if rows.combination(m) == vector { set.has(vector) }
   } by {
     preimage_origin(set)
     first = origin().plus(rows.a.times(m.x))
+
+    // This adds the multiples of the rows one at a time.
     preimage_sum(set, origin(), m.x, rows.a)
     preimage_sum(set, first, m.y, rows.b)
     preimage_sum(set, first.plus(rows.b.times(m.y)), m.z, rows.c)
@@ -111,8 +102,6 @@ pub proof fn preimage_of_lattice(set: Preimage, lattice: Lattice, vector: Point)
 pub proof fn is_own_preimage(lattice: Lattice) {
   claim every vector: Point {
     lattice.as_preimage().has(vector) == lattice.contains(vector)
-  } by {
-    geometry.unchanged_applies(vector)
   }
 }
 
