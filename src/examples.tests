@@ -25,6 +25,7 @@ pub table Example | order: Int | generators: Str {
   p63_mmc         | 24         | "x-y,x,z+1/2; y,x,-z; -x,-y,-z"
   p23             | 12         | "-x,-y,z; z,x,y"
   pm_3m           | 48         | "-y,x,z; z,x,y; -x,-y,-z"
+  im_3m           | 48         | "-y,x,z; z,x,y; -x,-y,-z; x+1/2,y+1/2,z+1/2"
   fm_3m           | 48         | "-y,x,z; z,x,y; -x,-y,-z; x,y+1/2,z+1/2"
   fd_3m           | 48         | "-x+3/4,-y+1/4,z+1/2; z,x,y; y+3/4,x+1/4,-z+1/2; -x,-y,-z; x,y+1/2,z+1/2"
   ia_3d           | 48         | "-x+1/2,-y,z+1/2; z,x,y; y+3/4,x+1/4,-z+1/4; -x,-y,-z; x+1/2,y+1/2,z+1/2"

@@ -172,5 +172,5 @@ test "so are the k steps of any group, further down any chain" (drawn: Drawn, ro
     closure_of(drawn.text())
   }
 
-  for index in [5, 7, 9, 13] { expect_same_as_supercells(group, index) }
+  for index in [5, 7, 8, 9, 13] { expect_same_as_supercells(group, index) }
 }
