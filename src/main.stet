@@ -74,6 +74,10 @@ fn report_error(exit_code: u8, message: Str) -> u8 {
   io.report(exit_code, "subgroups: {system.unquoted_line(message)}")
 }
 
+fn report_rejection(rejection: chain.Rejection) -> u8 {
+  report_error(3, "a step was rejected, since {rejection.message}; this is a bug")
+}
+
 fn main() -> u8 {
   // A rejected step has its own exit code, and an unfinished tree never looks like a success.
   claim (result == 3) == (run failed chain.Rejection(_))
@@ -89,8 +93,7 @@ fn main() -> u8 {
         report_error(1, "not a space group, since the rotations generate an infinite point group")
       exact.Overflow(_) => report_error(1, "the numbers are too large for exact 64-bit arithmetic")
       io.Error(e) => report_error(2, "{e}")
-      chain.Rejection(rejection) =>
-        report_error(3, "a step was rejected, since {rejection.message}; this is a bug")
+      chain.Rejection(rejection) => report_rejection(rejection)
     }
   }
 

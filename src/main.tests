@@ -107,3 +107,15 @@ test "bad input is refused" with scenarios {
     expect run_command("missing") == refusal(2, "\"missing\": no such file or folder")
   })
 }
+
+// No input leads to a rejected step, so this stands in for a main that has met one.
+fn main_after_rejection() -> u8 { report_rejection(:wrong_order) }
+
+test "a rejected step is reported as a bug" with scenarios {
+  scenarios.run(main_after_rejection, autostart: false, () => {
+    expect run_command("") == refusal(
+      3,
+      "a step was rejected, since its closure has the wrong number of operations; this is a bug",
+    )
+  })
+}
