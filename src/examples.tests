@@ -1,5 +1,4 @@
 // Space groups for the other modules' tests, in the settings of the International Tables.
-import arrays
 import ./closure { Closure }
 import ./exact
 import ./notation
@@ -58,10 +57,10 @@ pub fn Drawn.triplets(self) -> List<Text> {
   edge = notation.parse(@source.example.generators).denominator
   var triplets = [some(@first), @second, @third].filter_map(pick => pick).map(pick => {
     picked = source.operations[Int(pick.operation) % source.order()]
-    shift = arrays.map(pick.halves, is_shifted => if is_shifted { edge } else { 0 })
+    shift = pick.halves.map(is_shifted => if is_shifted { edge } else { 0 })
     operation = Operation {
       ..picked,
-      translation: exact.add_multiple(shift, 2, picked.translation),
+      translation: exact.add_multiple([shift[0], shift[1], shift[2]], 2, picked.translation),
     }
 
     notation.operation_text(operation, 2 * edge)
