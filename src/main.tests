@@ -25,6 +25,13 @@ test "generators come from a file or from standard input" with scenarios {
   })
 }
 
+test "a comment in a file whose lines end in CR hides no generator" with scenarios {
+  with_tool(() => {
+    expect run_command("", input: "-y,x,z # fourfold\r-x,-y,-z # center\r")
+      == run_command("", input: "-y,x,z; -x,-y,-z")
+  })
+}
+
 // R3 has one step to each of P3, P3_1 and P3_2, which undo its centering.
 test "a basis is in terms of the parent's, and a cell in terms of the input's" with scenarios {
   with_tool(() => {
