@@ -36,3 +36,50 @@ test "what's written reads back the same" (shear: [i8; 3], shift: [i8; 3], denom
   expect exact.scale(Int(denominator) + 1, read.translation)
     == exact.scale(input.denominator, operation.translation)
 }
+
+// These are all of the line breaks that Unicode has.
+table Break           | characters: Str {
+  line_feed           | "\n"
+  windows             | "\r\n"
+  carriage_return     | "\r"
+  vertical_tab        | "\u{b}"
+  form_feed           | "\u{c}"
+  next_line           | "\u{85}"
+  line_separator      | "\u{2028}"
+  paragraph_separator | "\u{2029}"
+}
+
+table Remark | written: Str {
+  absent     | ""
+  empty      | "#"
+  words      | "# Å, “glide”… # twice"
+  triplets   | "# -x,y,z; x,-y,z"
+}
+
+// A line of a file, which has a generator for each shift.
+data Line { shifts: List<u8>, remark: Remark, end: Break }
+
+fn Line.triplets(self) -> List<Text> { @shifts.map(shift => "x,y,z+{Int(shift) + 1}") }
+
+fn file_of(lines: [Line]) -> Text {
+  lines
+    .map(line => "{line.triplets().join(";")} {line.remark.written}{line.end.characters}")
+    .join("")
+}
+
+test "just the generators outside comments are read, however the lines end" (
+  lines: List<Line>,
+  has_byte_order_mark: Bool,
+) {
+  mark = if has_byte_order_mark { "\u{feff}" } else { "" }
+  listed = lines.flat_map(line => line.triplets()) + ["-x,-y,-z"]
+  expect rewritten("{mark}{file_of(lines)}-x,-y,-z") == listed.join("; ")
+}
+
+test "a mistake is reported on its own line, however the lines end" (lines: List<Line>) {
+  expect parse("{file_of(lines)}x,y") fails BadGenerator {
+    line: lines.size + 1,
+    text: "x,y",
+    mistake: :not_a_triplet,
+  }
+}
