@@ -17,6 +17,7 @@
 - Conjugate subgroups each get a line, and a subgroup that several chains reach is shown and descended under each of them.
 - Under a group, the t steps come first, and each kind is in order of index. The tree doesn't depend on how the generators were listed.
 - Generators may use capitals and spaces. Decimals are refused, since 0.333 isn't 1/3, and so is an input with no generators.
+- Any of Unicode's line breaks ends a line and its comment, including a lone CR. A semicolon doesn't end a comment.
 - The input's axes have to be ones in which every rotation is an integer matrix, as they are in all the standard settings.
 - Lines are printed as they're found. An overflow or a rejected step ends the run, and leaves the tree unfinished.
 - The units of `--memory` are powers of 1,024. The limit covers the kept closures, their keys and the gaps that dropped ones leave, and not the rest of the program. Half of it is allowed for those gaps, so `--stats` reports at most half as kept. With 0, nothing is kept.

@@ -31,10 +31,13 @@ type Triplet = [Coordinate; 3]
 const digits = ascii_set("0123456789")
 const coordinate_names = ["x", "y", "z"]
 
+// Unicode's line breaks, other than LF. CR LF is first, so that it counts as one.
+const other_line_breaks = ["\r\n", "\r", "\u{b}", "\u{c}", "\u{85}", "\u{2028}", "\u{2029}"]
+
 // Reads generators that are separated by newlines or semicolons. A # starts a comment.
 pub fn parse(text: Str) -> Input {
   var triplets = List<Triplet>()
-  for at, line in text.lines() {
+  for at, line in with_line_feeds(text).lines() {
     for part in line.cut('#').0.split(';') {
       if part.is_blank() { continue }
       triplet = parse_triplet(part.lower_ascii()) catch Mistake(mistake) {
@@ -53,6 +56,13 @@ pub fn parse(text: Str) -> Input {
     generators: Generators { lattice: Lattice.multiples_of(denominator), operations },
     denominator,
   }
+}
+
+// `lines` only splits at LF. A comment would run on past any other break, and hide generators.
+fn with_line_feeds(text: Str) -> Text {
+  var plain = copy text
+  for line_break in other_line_breaks { plain = plain.replace(line_break, "\n") }
+  plain
 }
 
 fn parse_triplet(text: Str) -> Triplet {
