@@ -20,18 +20,32 @@ expect_within() {
   generators=$1
   options=$2
   shift 2
+  over=0
   without=$(peak "$generators" "$options" 0)
   for limit; do
     with=$(peak "$generators" "$options" "$limit")
     taken=$((with - without))
     verdict=ok
-    if [ "$taken" -gt "$limit" ]; then verdict=OVER; touch "$folder/over"; fi
+    if [ "$taken" -gt "$limit" ]; then verdict=OVER; over=1; fi
     echo "$verdict: ${taken}K of ${limit}K, for $generators $options"
   done
+
+  return "$over"
 }
 
+# The gaps are largest where a long run keeps replacing closures with ones of other sizes.
 pm_3m='-y,x,z; z,x,y; -x,-y,-z'
+start() {
+  expect_within "$@" &
+  started="${started:-} $!"
+}
 
-expect_within "$pm_3m" '--index 128' 6144
+start "$pm_3m" '--index 128' 1024 6144
+start "$pm_3m" '--depth 3 --index 1000' 1024 2048 6144 12288 24576 65536
+start "$pm_3m; x,y+1/2,z+1/2" '--depth 2 --index 5000' 1024 4096 16384 65536
+start 'x-y,x,z; y,x,-z; -x,-y,-z' '--depth 4' 1024 2048 4096 8192 32768 65536
+start 'x,y,z' '--depth 1 --index 250' 1024 4096 65536
 
-test ! -e "$folder/over"
+failed=0
+for job in $started; do wait "$job" || failed=1; done
+exit "$failed"
