@@ -20,4 +20,4 @@
 - Any of Unicode's line breaks ends a line and its comment, including a lone CR. A semicolon doesn't end a comment.
 - The input's axes have to be ones in which every rotation is an integer matrix, as they are in all the standard settings.
 - Lines are printed as they're found. An overflow or a rejected step ends the run, and leaves the tree unfinished.
-- The units of `--memory` are powers of 1,024. The limit covers the kept closures, their keys and the gaps that dropped ones leave, and not the rest of the program. Half of it is allowed for those gaps, so `--stats` reports at most half as kept. With 0, nothing is kept.
+- The units of `--memory` are powers of 1,024. The limit covers the kept closures, their keys and the gaps that dropped ones leave, and not the rest of the program. Two thirds of it are allowed for those gaps, so `--stats` reports at most a third as kept. With 0, nothing is kept.

@@ -22,13 +22,13 @@ fn computed_closure(key: Generators) -> Frozen<Closure>? {
   Frozen.of(Closure.of(key) catch _ { return none })
 }
 
-// The entries get half of the limit. The room that a dropped closure leaves can't always be used
-// for one of another size, so an Lru can take up to twice the memory that its entries do.
+// The entries get a third of the limit. The room that a dropped closure leaves can't always be used
+// for one of another size, so the gaps can outgrow the entries, as slow/memory.sh shows.
 pub fn Cache.new(max_bytes: Int) -> Cache {
   require max_bytes >= 0
-  claim 2 * result.closures.max_weight <= max_bytes
+  claim 3 * result.closures.max_weight <= max_bytes
 
-  Cache { closures: lru.Lru.new(max_entries: Int.max_value(), max_weight: max_bytes / 2) }
+  Cache { closures: lru.Lru.new(max_entries: Int.max_value(), max_weight: max_bytes / 3) }
 }
 
 pub fn Cache.used_bytes(self) -> Int { @closures.max_weight - @closures.free_weight }

@@ -7,7 +7,7 @@ const p_1 = key_of("-x,-y,-z")
 
 fn key_of(text: Str) -> Generators { examples.closure_of(text).key() }
 
-fn room_for(count: Int) -> Int { 2 * count * entry_bytes(p2, Frozen.of(Closure.of(p2))) }
+fn room_for(count: Int) -> Int { 3 * count * entry_bytes(p2, Frozen.of(Closure.of(p2))) }
 
 // Looks the keys up in turn, and says of each whether its closure had been kept.
 fn hits(max_bytes: Int, keys: [Generators]) -> List<Bool> {
@@ -38,7 +38,7 @@ test "each answer is right, and the limit is kept" (wanted: List<Example>, max_b
     expect cache.closure_of(example.closure().key()) == Frozen.of(example.closure())
     expect cache.closures.entries.sum(entry => entry_bytes(entry.key, entry.value))
       == cache.used_bytes()
-    expect 2 * cache.used_bytes() <= max_bytes
+    expect 3 * cache.used_bytes() <= max_bytes
   }
 }
 

@@ -9,10 +9,10 @@ echo '-y,x,z; z,x,y; -x,-y,-z' > pm-3m
 "$PROGRAM" pm-3m --depth 4 --memory 1M --stats > tight 2> stats
 cmp roomy tight
 
-# They fill half of the limit, to within the size of one.
+# They fill a third of the limit, to within the size of one.
 kept=$(sed 's/.* \([0-9]*\) bytes kept/\1/' stats)
-test "$kept" -le 524288
-test "$kept" -ge $((524288 - 8192))
+test "$kept" -le 349525
+test "$kept" -ge $((349525 - 8192))
 
 # Pm-3m has 22 maximal subgroups of index 4 or less, and p^3 of index p^3 for each odd prime p.
 "$PROGRAM" pm-3m --depth 1 --index 10000 > wide
