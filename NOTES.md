@@ -4,6 +4,8 @@
 - **What should `--depth` do without `--index`?** Every space group has infinitely many maximal subgroups, so a depth alone can't end the search. It then takes the steps of index 2, 3 and 4. Those include every maximal subgroup that isn't isomorphic to its parent. The output's first line says so.
 - **Which closure is "the oldest"?** It's taken to be the one that has gone unused for longest, and not the one that was computed first.
 - **Which cell grows?** The primitive one, so losing a centering counts as an enlargement. Bases are primitive too, and aren't turned into the conventional settings of the International Tables.
+- **Should a line of the tree be usable as input?** It isn't, since the input can't name a cell. P4₁'s subgroup `-y,x,z+9/4` with the cell `a,b,3c` is a P4₃, but its generators alone read as P4₁ again, with no warning. The alternative is a `--cell` option.
+- **Should generators that shrink the cell be refused?** They aren't, since that's how a centering is given. So a slip such as `-y,x,z+1/3` gives the tree of a P4 with the cell `a,b,1/3c`, and only the cell column shows it. The alternative is to warn of any cell that isn't a standard centering's.
 
 ## Rules that must always hold
 1. A step's index is the ratio of the point-group orders times the factor by which the cell grows. A step whose closure's size disagrees is never printed.
