@@ -1,11 +1,7 @@
 # Notes
 
 ## Open questions
-- **What should `--depth` do without `--index`?** Every space group has infinitely many maximal subgroups, so a depth alone can't end the search. It then takes the steps of index 2, 3 and 4. Those include every maximal subgroup that isn't isomorphic to its parent. The output's first line says so.
-- **Which closure is "the oldest"?** It's taken to be the one that has gone unused for longest, and not the one that was computed first.
-- **Which cell grows?** The primitive one, so losing a centering counts as an enlargement. Bases are primitive too, and aren't turned into the conventional settings of the International Tables.
-- **Should a line of the tree be usable as input?** It isn't, since the input can't name a cell. P4₁'s subgroup `-y,x,z+9/4` with the cell `a,b,3c` is a P4₃, but its generators alone read as P4₁ again, with no warning. The alternative is a `--cell` option.
-- **Should generators that shrink the cell be refused?** They aren't, since that's how a centering is given. So a slip such as `-y,x,z+1/3` gives the tree of a P4 with the cell `a,b,1/3c`, and only the cell column shows it. The alternative is to warn of any cell that isn't a standard centering's.
+None.
 
 ## Rules that must always hold
 1. A step's index is the ratio of the point-group orders times the factor by which the cell grows. A step whose closure's size disagrees is never printed.
@@ -14,8 +10,17 @@
 4. A group has one key, however its generators are listed or ordered, and no other group has that key.
 5. Under each group, I see every maximal subgroup within my limits, once, and nothing else.
 6. The cache stays within my memory limit, and that limit never changes the tree.
+7. Any line's cell and generators, given back as input, give that very subgroup with no warning: the same class, cell and generators, and the same maximal subgroups, in the same order and with the same bases.
+8. Whether I'm warned depends only on the group and the given cell, and never on how the generators were listed.
 
 ## Other rules
+- `--depth` alone takes the steps of index 4 or less. Those include every maximal subgroup that isn't isomorphic to its parent.
+- The oldest closure is the one that has gone unused for longest.
+- The cell that grows is the primitive one, so losing a centering counts as an enlargement. Bases are primitive too, and aren't turned into the conventional settings of the International Tables.
+- A measured memory limit is enough. It needn't be proved.
+- `--cell` names the three translations that are implied, in the input's axes. The axes and the origin don't change, and any basis of the same lattice, of either hand, gives the same tree.
+- A cell that isn't three vectors, has a decimal, a zero denominator or a term with none of a, b and c, or has no volume, is a bad option, and is refused before the generators are read. One whose numbers outgrow 64 bits ends the run as any overflow does, with exit code 1.
+- I'm warned unless the group's translations inside the given cell are none, or just those of A, B, C, I, F, R obverse or R reverse. They're taken as fractions of the three vectors as I wrote them, so another basis of the same lattice can change the warning. A warning never changes the tree or the exit code.
 - Conjugate subgroups each get a line, and a subgroup that several chains reach is shown and descended under each of them.
 - Under a group, the t steps come first, and each kind is in order of index. The tree doesn't depend on how the generators were listed.
 - Generators may use capitals and spaces. Decimals are refused, since 0.333 isn't 1/3, and so is an input with no generators.
