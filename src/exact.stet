@@ -1,5 +1,6 @@
 // Integer vectors and matrices in three dimensions. The input decides how large the numbers get, so
 // every result is either exact or an Overflow.
+import big
 import ./geometry { linear, point }
 
 pub type Vector = [Int; 3]
@@ -82,4 +83,16 @@ pub fn determinant(m: Matrix) -> Int {
 // Returns the determinant of two columns of the last two rows.
 fn minor(m: Matrix, left: Int, right: Int) -> Int {
   multiply_add(m[1][left], m[2][right], -multiply(m[1][right], m[2][left]))
+}
+
+// Returns the determinant however large it is, for a cell whose edges fit where its volume doesn't.
+pub fn wide_determinant(m: Matrix) -> big.Integer {
+  wide_term(m, 0, 1, 2).add(wide_term(m, 1, 2, 0)).add(wide_term(m, 2, 0, 1))
+}
+
+// Returns an entry of the first row times its minor.
+fn wide_term(m: Matrix, column: Int, left: Int, right: Int) -> big.Integer {
+  down = big.Integer.from_int(m[1][left]).mul_int(m[2][right])
+  up = big.Integer.from_int(m[1][right]).mul_int(m[2][left])
+  down.sub(up).mul_int(m[0][column])
 }

@@ -86,6 +86,29 @@ pub fn Lattice.multiples_of(edge: Int) -> Lattice {
   Lattice { basis: [[edge, 0, 0], [0, edge, 0], [0, 0, edge]] }
 }
 
+// Returns the lattice that has these rows as a basis. It's Euclid's algorithm on each coordinate,
+// which leaves a basis that's in normal form as it is, so that one can't overflow.
+pub fn Lattice.with_basis(rows: Matrix) -> Lattice {
+  require not exact.wide_determinant(rows).is_zero()
+
+  var basis = rows
+  for axis in reverse 0..3 {
+    for other in 0..axis {
+      while basis[other][axis] != 0 {
+        times = basis[axis][axis] / basis[other][axis]
+        basis[axis] = exact.add_multiple(basis[axis], -times, basis[other])
+        basis.swap(axis, other)
+      }
+    }
+
+    if basis[axis][axis] < 0 { basis[axis] = exact.scale(-1, basis[axis]) }
+  }
+
+  basis[1] = reduce_first(basis, 1, basis[1])
+  basis[2] = reduce_first(basis, 2, basis[2])
+  Lattice { basis }
+}
+
 pub fn Lattice.scaled(self, factor: Int) -> Lattice {
   require factor > 0
 

@@ -66,3 +66,16 @@ test "the basis doesn't depend on which vectors span the lattice" (
   vectors = given.map(widened)
   expect spanned(edge, vectors) == spanned(edge, points_in_cube(edge, vectors).reversed())
 }
+
+// A lattice has the translations by its volume along each axis, so `spanned` can start from those.
+test "three vectors with a volume give the lattice that they span" (given: [SmallVector; 3]) {
+  rows: Matrix = [widened(given[0]), widened(given[1]), widened(given[2])]
+  volume = exact.determinant(rows).abs()
+  if volume > 0 { expect Lattice.with_basis(rows) == spanned(volume, rows) }
+}
+
+test "a lattice's own basis gives it back, even if its volume outgrows 64 bits" {
+  edge = Int.max_value()
+  basis: Matrix = [[edge, 0, 0], [edge - 1, edge, 0], [edge - 2, edge - 1, edge]]
+  expect Lattice.with_basis(basis).basis == basis
+}
