@@ -38,6 +38,10 @@ pub fn add(a: Vector, b: Vector) -> Vector { add_multiple(a, 1, b) }
 pub fn subtract(a: Vector, b: Vector) -> Vector { add_multiple(a, -1, b) }
 pub fn scale(factor: Int, vector: Vector) -> Vector { add_multiple(zero, factor, vector) }
 
+pub fn scale_rows(factor: Int, matrix: Matrix) -> Matrix {
+  [scale(factor, matrix[0]), scale(factor, matrix[1]), scale(factor, matrix[2])]
+}
+
 pub fn dot(a: Vector, b: Vector) -> Int {
   multiply_add(a[0], b[0], multiply_add(a[1], b[1], multiply(a[2], b[2])))
 }

@@ -112,8 +112,7 @@ pub fn Lattice.with_basis(rows: Matrix) -> Lattice {
 pub fn Lattice.scaled(self, factor: Int) -> Lattice {
   require factor > 0
 
-  [a, b, c] = @basis
-  Lattice { basis: [exact.scale(factor, a), exact.scale(factor, b), exact.scale(factor, c)] }
+  Lattice { basis: exact.scale_rows(factor, @basis) }
 }
 
 // The volume of a primitive cell. A triangular matrix's determinant is the product of its diagonal.

@@ -1,4 +1,4 @@
-// subgroups [--depth N] [--index N] [--memory SIZE] [--stats] [FILE]
+// subgroups [--cell BASIS] [--depth N] [--index N] [--memory SIZE] [--stats] [FILE]
 import cli
 import io
 import settings
@@ -15,6 +15,8 @@ import ./tree
 // -y,x,z+1/2, from FILE or standard input. With neither --depth nor --index, the depth is 1.
 data Options {
   file: cli.File?,
+  // imply the translations by three vectors, such as 2a,a+b,c
+  cell: cli.AnyText = cli.AnyText("a,b,c"),
   depth: Positive?,  // stop after N steps; without --index, take only steps of index 4 or less
   index: Positive?,  // stop at a total index of N
   // keep at most SIZE of closures, such as 512K or 2G
@@ -23,7 +25,11 @@ data Options {
 }
 
 Options is cli.Cli {
-  file as "FILE", depth as "-d --depth", index as "-i --index", memory as "-m --memory SIZE"
+  file as "FILE",
+  cell as "--cell BASIS",
+  depth as "-d --depth",
+  index as "-i --index",
+  memory as "-m --memory SIZE"
 }
 
 const mebibyte = 1 << 20
@@ -52,14 +58,14 @@ fn Options.limits(self) -> Limits {
   }
 }
 
-fn read_generators(file: cli.File?) -> notation.Input {
-  notation.parse(io.reader_or_stdin(file?.path()).read_all().utf8_lossy())
+fn read_generators(file: cli.File?, cell: notation.Cell) -> notation.Input {
+  notation.parse(io.reader_or_stdin(file?.path()).read_all().utf8_lossy(), cell)
 }
 
 fn run(options: Options) {
   claim if succeeds { tree.draw never failed }
 
-  input = read_generators(options.file)
+  input = read_generators(options.file, notation.parse_cell(options.cell.text()))
   var cache = Cache.new(options.memory.bytes)
   io.with_stdout(add => tree.draw(input, options.limits(), edit cache, line => add("{line}\n")))
   if options.stats {
@@ -86,6 +92,7 @@ fn main() -> u8 {
   options = cli.read<Options>("subgroups") catch e { return cli.report(e) }
   run(options) catch failure {
     return match failure {
+      notation.BadCell(bad) => report_error(2, "--cell: {bad.mistake.message}")
       notation.BadGenerator(bad) =>
         report_error(1, "line {bad.line}: {bad.text}: {bad.mistake.message}")
       notation.NoGenerators(_) => report_error(1, "there are no generators; for P1, write x,y,z")

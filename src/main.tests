@@ -55,6 +55,88 @@ test "a basis is in terms of the parent's, and a cell in terms of the input's" w
   })
 }
 
+test "a line's cell keeps P4_3 from reading back as P4_1" with scenarios {
+  with_tool(() => {
+    tree = """
+      Maximal subgroups to depth 1, by steps of index 4 or less
+      class 4      cell a,b,3c  generators -y,x,z+9/4
+      ├─ t index 2  total 2  class 2      basis a,b,c  cell a,b,3c  generators -x,-y,z+3/2
+      ├─ k index 2  total 2  class 4      basis 2a,a+b,c  cell 2a,a+b,3c  generators -y,x,z+9/4
+      ├─ k index 2  total 2  class 4      basis 2a,a+b,c  cell 2a,a+b,3c  generators -y+1,x,z+9/4
+      └─ k index 3  total 3  class 4      basis a,b,3c  cell a,b,9c  generators -y,x,z+9/4
+
+      """
+    expect run_command("--cell a,b,3c", input: "-y,x,z+9/4\n") == CommandResult { stdout: tree }
+  })
+}
+
+test "a cell may have capitals, spaces and a leading minus sign" with scenarios {
+  with_tool(() => {
+    tree = """
+      Maximal subgroups to depth 1, by steps of index 4 or less
+      class 4      cell 2a,a+b,c  generators -y+1,x,z+1/4
+      ├─ t index 2  total 2  class 2      basis a,b,c  cell 2a,a+b,c  generators -x,-y,z+1/2
+      ├─ k index 2  total 2  class 4      basis a,-a+2b,c  cell 2a,2b,c  generators -y+1,x,z+1/4
+      ├─ k index 2  total 2  class 4      basis a,-a+2b,c  cell 2a,2b,c  generators -y,x+1,z+1/4
+      └─ k index 3  total 3  class 4      basis a,b,3c  cell 2a,a+b,3c  generators -y+1,x,z+9/4
+
+      """
+    expect run_command("--cell '-A+B, A+B, C'", input: "-y+1,x,z+1/4\n")
+      == CommandResult { stdout: tree }
+    expect run_command("--cell -a+b,c,a+b", input: "-y+1,x,z+1/4") == CommandResult { stdout: tree }
+  })
+}
+
+test "a cell may have fractions" with scenarios {
+  with_tool(() => {
+    tree = """
+      Maximal subgroups to depth 1 and total index 2
+      class 2/m    cell a,1/2a+3/2b,c  generators -x,y,-z+1/2; -x,-y+1,-z
+      ├─ t index 2  total 2  class -1     basis a,b,c  cell a,1/2a+3/2b,c  generators -x,-y+1,-z
+      ├─ t index 2  total 2  class 2      basis a,b,c  cell a,1/2a+3/2b,c  generators -x,y,-z+1/2
+      ├─ t index 2  total 2  class m      basis a,b,c  cell a,1/2a+3/2b,c  generators x,-y+1,z+1/2
+      ├─ k index 2  total 2  class 2/m    basis a,-a+2b,c  cell a,3b,c  generators -x,y,-z+1/2; -x,-y+1,-z
+      ├─ k index 2  total 2  class 2/m    basis a,-a+2b,c  cell a,3b,c  generators -x,y,-z+1/2; -x+1/2,-y+5/2,-z
+      ├─ k index 2  total 2  class 2/m    basis a,-a+2b,c  cell a,3b,c  generators -x+1/2,y+3/2,-z+1/2; -x,-y+1,-z
+      └─ k index 2  total 2  class 2/m    basis a,-a+2b,c  cell a,3b,c  generators -x+1/2,y+3/2,-z+1/2; -x+1/2,-y+5/2,-z
+
+      """
+    expect run_command("--cell a,1/2a+3/2b,c -d 1 -i 2", input: "-x,y,-z+1/2; -x,-y+1,-z\n")
+      == CommandResult { stdout: tree }
+  })
+}
+
+test "a given cell may be centered" with scenarios {
+  with_tool(() => {
+    tree = """
+      Maximal subgroups to depth 1 and total index 2
+      class 4      cell 2a,a+b,c  generators -y,x,z+1/4
+      ├─ t index 2  total 2  class 2      basis a,b,c  cell 2a,a+b,c  generators -x,-y,z+1/2
+      ├─ k index 2  total 2  class 4      basis a,-a+2b,c  cell 2a,2b,c  generators -y,x,z+1/4
+      └─ k index 2  total 2  class 4      basis a,-a+2b,c  cell 2a,2b,c  generators -y+1,x+1,z+1/4
+
+      """
+    expect run_command("--cell 2a,2b,c -d 1 -i 2", input: "-y,x,z+1/4; x+1,y+1,z\n")
+      == CommandResult { stdout: tree }
+  })
+}
+
+test "a bad cell is a bad option, whatever the generators are" with scenarios {
+  with_tool(() => {
+    input = each("-x,-y,-z\n", "nonsense")
+    expect run_command("--cell a,b,a+b", input: input)
+      == refusal(2, "--cell: the three vectors lie in one plane, so the cell has no volume")
+    expect run_command("--cell a,b,c+1/2", input: input)
+      == refusal(2, "--cell: expected terms that end in a, b or c, such as a, -2b or +1/2c")
+    expect run_command("--cell a,b", input: input)
+      == refusal(2, "--cell: expected three vectors, as in 2a,a+b,c")
+    expect run_command("--cell a,b,0.5c", input: input)
+      == refusal(2, "--cell: a decimal may not be exact, so write a fraction such as 1/3")
+    expect run_command("--cell a,b,1/0c", input: input)
+      == refusal(2, "--cell: a fraction's denominator is zero")
+  })
+}
+
 test "an index alone limits neither the depth nor a step" with scenarios {
   with_tool(() => {
     tree = run_command("p41.txt --index 8").stdout
@@ -103,6 +185,8 @@ test "bad input is refused" with scenarios {
       == refusal(1, "line 2: x,y: expected three coordinates, as in -y,x,z+1/2")
     expect run_command("", input: "") == refusal(1, "there are no generators; for P1, write x,y,z")
     expect run_command("", input: "x,y,z+99999999999999999999")
+      == refusal(1, "the numbers are too large for exact 64-bit arithmetic")
+    expect run_command("p41.txt --cell a,b,99999999999999999999c")
       == refusal(1, "the numbers are too large for exact 64-bit arithmetic")
     expect run_command("", input: "x+y,y,z")
       == refusal(1, "not a space group, since the rotations generate an infinite point group")

@@ -9,16 +9,25 @@ import ./operation { Operation }
 // denominator of their translations, which is the same for all the sets of generators of one group.
 pub data Input { generators: Generators, denominator: Int }
 
+// Three vectors that have a volume. They're the rows, over their least common denominator.
+pub type Cell { edges: Matrix, denominator: Int }
+
+const unit_cell = Cell { edges: exact.identity, denominator: 1 }
+
 pub table Mistake | message: Str {
   not_a_triplet   | "expected three coordinates, as in -y,x,z+1/2"
   bad_term        | "expected terms such as x, -2y or +1/2"
   decimal         | "a decimal may not be exact, so write a fraction such as 1/3"
   zero_divisor    | "a fraction's denominator is zero"
   changes_volume  | "not a symmetry operation, since its determinant isn't 1 or -1"
+  not_a_basis     | "expected three vectors, as in 2a,a+b,c"
+  bad_edge_term   | "expected terms that end in a, b or c, such as a, -2b or +1/2c"
+  no_volume       | "the three vectors lie in one plane, so the cell has no volume"
 }
 
 pub data BadGenerator { line: Int, text: Text, mistake: Mistake }
 pub data NoGenerators {}
+pub data BadCell { mistake: Mistake }
 
 // A fraction in lowest terms, with a positive denominator.
 data Fraction { numerator: Int, denominator: Int }
@@ -28,14 +37,19 @@ data Coordinate { coefficients: Vector, constant: Fraction }
 
 type Triplet = [Coordinate; 3]
 
+// One vector of a cell, such as "1/2a+3/2b".
+type Edge = [Fraction; 3]
+
 const digits = ascii_set("0123456789")
 const coordinate_names = ["x", "y", "z"]
+const axis_names = ["a", "b", "c"]
 
 // Unicode's line breaks, other than LF. CR LF is first, so that it counts as one.
 const other_line_breaks = ["\r\n", "\r", "\u{b}", "\u{c}", "\u{85}", "\u{2028}", "\u{2029}"]
 
-// Reads generators that are separated by newlines or semicolons. A # starts a comment.
-pub fn parse(text: Str) -> Input {
+// Reads generators that are separated by newlines or semicolons. A # starts a comment. The
+// translations by the cell's edges are implied.
+pub fn parse(text: Str, cell: Cell = unit_cell) -> Input {
   var triplets = List<Triplet>()
   for at, line in with_line_feeds(text).lines() {
     for part in line.cut('#').0.split(';') {
@@ -50,12 +64,10 @@ pub fn parse(text: Str) -> Input {
 
   if triplets.is_empty() { fail NoGenerators {} }
 
-  denominator = common_denominator(triplets)
+  denominator = least_common_multiple(common_denominator(triplets), cell.denominator)
+  edges = exact.scale_rows(denominator / cell.denominator, cell.edges)
   operations = triplets.map(triplet => operation_of(triplet, denominator))
-  Input {
-    generators: Generators { lattice: Lattice.multiples_of(denominator), operations },
-    denominator,
-  }
+  Input { generators: Generators { lattice: Lattice.with_basis(edges), operations }, denominator }
 }
 
 // `lines` only splits at LF. A comment would run on past any other break, and hide generators.
@@ -96,14 +108,73 @@ fn Coordinate.add_term(edit self, sign: Int, edit input: scan.Scanner) {
   }
 
   numerator = number else fail Mistake.bad_term
-  denominator = if input.eat_token("/") {
-    parse_number(edit input) else fail Mistake.bad_term
-  } else {
-    1
+  denominator = parse_denominator(edit input) else fail Mistake.bad_term
+  @constant = @constant.plus(fraction(sign * numerator, denominator))
+}
+
+// Reads three vectors as `basis_text` writes them, such as "a,1/2a+3/2b,c".
+pub fn parse_cell(text: Str) -> Cell {
+  [a, b, c] = parse_edges(text.lower_ascii()) catch Mistake(mistake) { fail BadCell { mistake } }
+
+  var denominator = 1
+  for edge in [a, b, c] {
+    for part in edge {
+      denominator = least_common_multiple(denominator, part.denominator)
+    }
   }
 
+  edges = [edge_over(a, denominator), edge_over(b, denominator), edge_over(c, denominator)]
+  if exact.wide_determinant(edges).is_zero() { fail BadCell { mistake: :no_volume } }
+  Cell { edges, denominator }
+}
+
+fn parse_edges(text: Str) -> [Edge; 3] {
+  [a, b, c] = text.split(',').list() else fail Mistake.not_a_basis
+  [parse_edge(a), parse_edge(b), parse_edge(c)]
+}
+
+fn parse_edge(text: Str) -> Edge {
+  if text.is_blank() { fail Mistake.not_a_basis }
+
+  var input = scan.new(text), edge = [fraction(0, 1); 3]
+  var sign = parse_sign(edit input) else 1
+  loop {
+    add_edge_term(edit edge, sign, edit input)
+    if input.skip_to_token() is none { return edge }
+    sign = parse_sign(edit input) else fail Mistake.bad_edge_term
+  }
+}
+
+// Reads a term such as "a", "2b" or "1/2c", whose sign has been read already.
+fn add_edge_term(edit edge: Edge, sign: Int, edit input: scan.Scanner) {
+  var factor = fraction(sign, 1)
+  if parse_number(edit input) is some(numerator) {
+    denominator = parse_denominator(edit input) else fail Mistake.bad_edge_term
+    factor = fraction(sign * numerator, denominator)
+  }
+
+  if input.eat(".") { fail Mistake.decimal }
+
+  for axis, name in axis_names {
+    if input.eat_token(name) {
+      edge[axis] = edge[axis].plus(factor)
+      return
+    }
+  }
+
+  fail Mistake.bad_edge_term
+}
+
+fn edge_over(edge: Edge, denominator: Int) -> Vector {
+  [edge[0].over(denominator), edge[1].over(denominator), edge[2].over(denominator)]
+}
+
+// Reads what follows a numerator. Returns 1 if there's no slash, and none if no number follows it.
+fn parse_denominator(edit input: scan.Scanner) -> Int? {
+  if not input.eat_token("/") { return 1 }
+  denominator = try parse_number(edit input)
   if denominator == 0 { fail Mistake.zero_divisor }
-  @constant = @constant.plus(fraction(sign * numerator, denominator))
+  denominator
 }
 
 fn parse_sign(edit input: scan.Scanner) -> Int? {
@@ -169,7 +240,7 @@ pub fn operation_text(operation: Operation, denominator: Int) -> Text {
 
 // Writes three basis vectors, one for each row, such as "2a,a+b,c".
 pub fn basis_text(basis: Matrix, denominator: Int = 1) -> Text {
-  basis.map(vector => sum_text(vector, denominator, ["a", "b", "c"])).join(",")
+  basis.map(vector => sum_text(vector, denominator, axis_names)).join(",")
 }
 
 fn sum_text(numerators: Vector, denominator: Int, names: [Str]) -> Text {

@@ -37,6 +37,53 @@ test "what's written reads back the same" (shear: [i8; 3], shift: [i8; 3], denom
     == exact.scale(input.denominator, operation.translation)
 }
 
+fn rewritten_cell(text: Str) -> Text {
+  cell = parse_cell(text)
+  basis_text(cell.edges, cell.denominator)
+}
+
+expect parse_cell("a,b,c") == unit_cell
+expect rewritten_cell(" -B + A , +2/4 c,1 / 2a+1/3a+0b") == "a-b,1/2c,5/6a"
+expect parse("x,y,z+1/4", parse_cell("a,1/6b,c")).denominator == 12
+
+expect parse_cell(each("", "a", "a,b", "a,b,", "a, ,c", "a,b,c,a", "a;b;c")) fails BadCell {
+  mistake: :not_a_basis,
+}
+
+expect parse_cell("a,b," + each("0.5c", ".5c", "2.c", "1/2.5c")) fails BadCell { mistake: :decimal }
+expect parse_cell("a,b," + each("1/0c", "c+0/0a")) fails BadCell { mistake: :zero_divisor }
+
+expect parse_cell(each("a,b,a+b", "a,b,c-c", "a,b,0c", "1/2a+b,a+2b,c")) fails BadCell {
+  mistake: :no_volume,
+}
+
+test "a vector that isn't a sum of multiples of a, b and c is refused" {
+  edge =
+    each("c+1/2", "1+c", "0", "z", "c+", "-", "--c", "c c", "bc", "c2", "c/2", "/2c", "1/c", "é")
+  expect parse_cell("a,b,{edge}") fails BadCell { mistake: :bad_edge_term }
+}
+
+test "a cell that's written reads back the same" (entries: [i8; 9], denominator: u8) {
+  [a, b, c, d, e, f, g, h, i] = entries
+  edges: Matrix = [[a, b, c], [d, e, f], [g, h, i]]
+  text = basis_text(edges, Int(denominator) + 1)
+  if exact.determinant(edges) == 0 {
+    expect parse_cell(text) fails BadCell { .. }
+    return
+  }
+
+  cell = parse_cell(text)
+  expect exact.scale_rows(Int(denominator) + 1, cell.edges)
+    == exact.scale_rows(cell.denominator, edges)
+}
+
+test "a damaged cell is refused or read, with no panic" (position: u16, new_byte: u8?) {
+  var text = copy "-A + 2b,1/2a+3/2b-0c, 10c".bytes
+  at = Int(position) % text.size
+  if new_byte is some(byte) { text[at] = byte } else { text.truncate(at) }
+  _ = parse("x,y,z", parse_cell(text.utf8_lossy()) catch BadCell(_) { return })
+}
+
 // These are all of the line breaks that Unicode has.
 table Break           | characters: Str {
   line_feed           | "\n"
