@@ -1,4 +1,5 @@
-import ./examples { Example }
+import ./exact { Matrix }
+import ./examples { Drawn, Example }
 
 // Returns how many lines are drawn, or none if the input is refused.
 fn line_count(text: Str) -> Int? {
@@ -33,15 +34,26 @@ expect line_count("-x+2000z+1/999983,-y,z") == line_count("-x,-y,z")
 // A subgroup's line, split where its branch is drawn.
 data Line { margin: Text, branch: Text, columns: Text }
 
-fn lines_of(text: Str, limits: Limits) -> List<Line> {
-  var cache = Cache.new(1 << 16), lines = List<Line>()
-  draw(notation.parse(text), limits, edit cache, line => {
+fn drawing(text: Str, cell: Str, limits: Limits) -> List<Text> {
+  var cache = Cache.new(1 << 16), lines = List<Text>()
+  draw(
+    notation.parse(text, notation.parse_cell(cell)),
+    limits,
+    edit cache,
+    line => lines.push(line),
+  )
+  lines
+}
+
+fn lines_of(text: Str, limits: Limits, cell: Str = "a,b,c") -> List<Line> {
+  var lines = List<Line>()
+  for line in drawing(text, cell, limits) {
     for branch in ["├─ ", "└─ "] {
       if line.cut_text(branch) is (margin, some(columns)) {
         lines.push(Line { margin, branch, columns })
       }
     }
-  })
+  }
 
   lines
 }
@@ -98,4 +110,65 @@ test "a rejection during the walk ends the drawing" {
   expect draw(notation.parse("-y,x,z"), :depth(2), edit cache, line => {
     if line.starts_with("│") { fail chain.Rejection.wrong_cell }
   }) fails chain.Rejection.wrong_cell
+}
+
+// Returns the columns from this one on.
+fn Line.starting_at(self, name: Str) -> Text {
+  "{name} {@columns.cut_text("  {name} ").1 else panic("a line has every column")}"
+}
+
+fn Line.generators(self) -> Text { @starting_at("generators").trim_prefix("generators ") }
+
+// Gives a line back as input, and expects the same group, and the lines that hung from it.
+fn expect_to_go_on(line: Line, later: [Line]) {
+  children = later[..later.find_where(next => next.depth() <= line.depth()) else later.size]
+    .filter(next => next.depth() == line.depth() + 1)
+    .map(child => {
+      step = "{child.branch}{child.columns.cut(' ').0} index {child.number("index")}"
+      "{step}  total {child.number("index")}  {child.starting_at("class")}"
+    })
+
+  top = "class {line.column("class").pad_end(5)}  {line.starting_at("cell")}"
+  expect drawing(line.generators(), line.column("cell"), :depth(1))[1..] == [top] + children
+}
+
+test "each of an example's maximal subgroups reads back, and has the same lines under it" {
+  set_time_limit(120s)
+  lines = lines_of(each(Example.all).generators, :depth(2))
+  for at, line in lines {
+    if line.depth() == 1 { expect_to_go_on(line, lines[at + 1..]) }
+  }
+}
+
+test "so does a line further down any group's tree" (drawn: Drawn, choices: [u16; 2]) {
+  set_time_limit(120s)
+  first = lines_of(drawn.text(), :depth(1))
+  start = first[Int(choices[0]) % first.size]
+  lines = lines_of(start.generators(), :depth(2), start.column("cell"))
+  tops = List.filled_by(lines.size, at => at).filter(at => lines[at].depth() == 1)
+  at = tops[Int(choices[1]) % tops.size]
+  expect_to_go_on(lines[at], lines[at + 1..])
+}
+
+type Axis = Int where 0 <= it < 3
+
+// A change of basis that keeps the lattice. A swap or a flip changes its hand.
+type Move = shear(Axis, times: i8) | swap(Axis) | flip(Axis)
+type Moves = List<Move> where it.size <= 6
+
+test "any basis of a lattice, of either hand, gives the same tree" (drawn: Drawn, moves: Moves) {
+  set_time_limit(120s)
+  halves: Matrix = [[4, 0, 0], [1, 3, 0], [2, 1, 6]]
+  var edges = copy halves
+  for move in moves {
+    match move {
+      :shear(axis, times) =>
+        edges[axis] = exact.add_multiple(edges[axis], times, edges[(axis + 1) % 3])
+      :swap(axis) => edges.swap(axis, (axis + 1) % 3)
+      :flip(axis) => edges[axis] = exact.scale(-1, edges[axis])
+    }
+  }
+
+  expect drawing(drawn.text(), notation.basis_text(edges, 2), :depth(1))
+    == drawing(drawn.text(), notation.basis_text(halves, 2), :depth(1))
 }

@@ -26,3 +26,19 @@ code=0
 echo 'x,y,z' | "$PROGRAM" --depth 100 > deep 2> err || code=$?
 test "$code" -eq 1
 grep -q 'too large' err
+
+# Each line of that chain reads back, up to the last one that fitted.
+sed -n 's/.* cell \([^ ]*\)  generators /\1 /p' deep > groups
+test "$(wc -l < groups)" -gt 60
+while read -r cell generators; do
+  echo "$generators" | "$PROGRAM" --cell "$cell" --index 1 > again 2> err
+  test "$(tail -n 1 again)" = "class 1      cell $cell  generators $generators"
+  test ! -s err
+done < groups
+
+# So does a cell whose volume is far beyond 64 bits.
+cell=1099511627776a,1099511627776b,1099511627776c
+"$PROGRAM" pm-3m --cell "$cell" > huge 2> err
+test "$(grep -c ' total [0-9]' huge)" -eq 22
+grep -q "^class m-3m   cell $cell " huge
+test ! -s err
