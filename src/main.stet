@@ -67,13 +67,17 @@ fn run(options: Options) {
 
   input = read_generators(options.file, notation.parse_cell(options.cell.text()))
   var cache = Cache.new(options.memory.bytes)
-  io.with_stdout(add => tree.draw(input, options.limits(), edit cache, line => add("{line}\n")))
+  io.with_stdout(
+    add => tree.draw(input, options.limits(), edit cache, warn, line => add("{line}\n"))
+  )
   if options.stats {
     io.print_error(
       "closures: {cache.computed} computed, {cache.reused} reused, {cache.used_bytes()} bytes kept"
     )
   }
 }
+
+fn warn(message: Str) { io.print_error("subgroups: warning: {message}") }
 
 // Prints the message on standard error, with any control characters escaped, and returns the code.
 fn report_error(exit_code: u8, message: Str) -> u8 {

@@ -121,6 +121,46 @@ test "a given cell may be centered" with scenarios {
   })
 }
 
+fn warning_of(cell: Str) -> Text {
+  "subgroups: warning: the group's cell {cell} is smaller than the given one, and not by a standard "
+    + "centering; check the generators and the cell\n"
+}
+
+test "a slip that shrinks the cell gets a warning, and its tree" with scenarios {
+  with_tool(() => {
+    tree = """
+      Maximal subgroups to depth 1 and total index 2
+      class 4      cell a,b,1/3c  generators -y,x,z
+      ├─ t index 2  total 2  class 2      basis a,b,c  cell a,b,1/3c  generators -x,-y,z
+      ├─ k index 2  total 2  class 4      basis 2a,a+b,c  cell 2a,a+b,1/3c  generators -y,x,z
+      ├─ k index 2  total 2  class 4      basis 2a,a+b,c  cell 2a,a+b,1/3c  generators -y+1,x,z
+      ├─ k index 2  total 2  class 4      basis 2a,a+b,a+c  cell 2a,a+b,a+1/3c  generators -y,x,z
+      ├─ k index 2  total 2  class 4      basis 2a,a+b,a+c  cell 2a,a+b,a+1/3c  generators -y+1,x,z
+      ├─ k index 2  total 2  class 4      basis a,b,2c  cell a,b,2/3c  generators -y,x,z
+      └─ k index 2  total 2  class 4      basis a,b,2c  cell a,b,2/3c  generators -y,x,z+1/3
+
+      """
+    expect run_command("-d 1 -i 2", input: "-y,x,z+1/3\n")
+      == CommandResult { stdout: tree, stderr: warning_of("a,b,1/3c") }
+  })
+}
+
+test "so does a cell that the rotations don't keep" with scenarios {
+  with_tool(() => {
+    tree = """
+      Maximal subgroups to depth 1, by steps of index 4 or less
+      class 4      cell a,b,c  generators -y,x,z+1/4
+      ├─ t index 2  total 2  class 2      basis a,b,c  cell a,b,c  generators -x,-y,z+1/2
+      ├─ k index 2  total 2  class 4      basis 2a,a+b,c  cell 2a,a+b,c  generators -y,x,z+1/4
+      ├─ k index 2  total 2  class 4      basis 2a,a+b,c  cell 2a,a+b,c  generators -y+1,x,z+1/4
+      └─ k index 3  total 3  class 4      basis a,b,3c  cell a,b,3c  generators -y,x,z+9/4
+
+      """
+    expect run_command("--cell 2a,b,c", input: "-y,x,z+1/4\n")
+      == CommandResult { stdout: tree, stderr: warning_of("a,b,c") }
+  })
+}
+
 test "a bad cell is a bad option, whatever the generators are" with scenarios {
   with_tool(() => {
     input = each("-x,-y,-z\n", "nonsense")

@@ -7,7 +7,8 @@ import ./operation { Operation }
 
 // The generators that the user listed, and the cell's edges. `denominator` is the least common
 // denominator of their translations, which is the same for all the sets of generators of one group.
-pub data Input { generators: Generators, denominator: Int }
+// `cell` has the edges as they were given, where the generators' lattice has them in normal form.
+pub data Input { generators: Generators, cell: Matrix, denominator: Int }
 
 // Three vectors that have a volume. They're the rows, over their least common denominator.
 pub type Cell { edges: Matrix, denominator: Int }
@@ -67,7 +68,11 @@ pub fn parse(text: Str, cell: Cell = unit_cell) -> Input {
   denominator = least_common_multiple(common_denominator(triplets), cell.denominator)
   edges = exact.scale_rows(denominator / cell.denominator, cell.edges)
   operations = triplets.map(triplet => operation_of(triplet, denominator))
-  Input { generators: Generators { lattice: Lattice.with_basis(edges), operations }, denominator }
+  Input {
+    generators: Generators { lattice: Lattice.with_basis(edges), operations },
+    cell: edges,
+    denominator,
+  }
 }
 
 // `lines` only splits at LF. A comment would run on past any other break, and hide generators.

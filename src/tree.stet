@@ -1,16 +1,25 @@
 // Draws a descent as lines of text.
 import ./cache { Cache }
+import ./centering
 import ./chain { Chain }
 import ./closure { Closure, Generators }
 import ./descent { Descent, Limits, Node }
 import ./notation { Input }
 import ./point_group
 
-// Passes each line to `print` as soon as it's known.
-pub fn draw<E>(input: Input, limits: Limits, edit cache: Cache, print: fn(Str) fails E) {
+// Passes each line to `print` as soon as it's known, and any warning to `warn` before them.
+pub fn draw<E>(
+  input: Input,
+  limits: Limits,
+  edit cache: Cache,
+  warn: fn(Str),
+  print: fn(Str) fails E,
+) {
   top = Frozen.of(Closure.of(input.generators))
   key = top.key()
   search = Descent.new(top, limits)
+  if not centering.is_standard(top.lattice, input.cell) { warn(warning(top, input.denominator)) }
+
   print(heading(limits))
   print("{class_text(top)}  {group_text(key, input.denominator)}")
 
@@ -21,6 +30,11 @@ pub fn draw<E>(input: Input, limits: Limits, edit cache: Cache, print: fn(Str) f
     print("{margin.join("")}{branch}{node_text(node, input.denominator)}")
     margin.push(if node.is_last_child { "   " } else { "│  " })
   })
+}
+
+fn warning(group: Closure, denominator: Int) -> Text {
+  "the group's cell {notation.basis_text(group.lattice.basis, denominator)} is smaller than the "
+    + "given one, and not by a standard centering; check the generators and the cell"
 }
 
 fn heading(limits: Limits) -> Text {

@@ -4,7 +4,7 @@ import ./examples { Drawn, Example }
 // Returns how many lines are drawn, or none if the input is refused.
 fn line_count(text: Str) -> Int? {
   var cache = Cache.new(1 << 16), count = 0
-  draw(notation.parse(text), :depth(1), edit cache, _ => count += 1) catch failure {
+  draw(notation.parse(text), :depth(1), edit cache, _ => {}, _ => count += 1) catch failure {
     if failure is chain.Rejection(rejection) { panic("a step was rejected: {rejection.message}") }
     return none
   }
@@ -34,15 +34,17 @@ expect line_count("-x+2000z+1/999983,-y,z") == line_count("-x,-y,z")
 // A subgroup's line, split where its branch is drawn.
 data Line { margin: Text, branch: Text, columns: Text }
 
+// Returns any warning, and then the tree.
 fn drawing(text: Str, cell: Str, limits: Limits) -> List<Text> {
-  var cache = Cache.new(1 << 16), lines = List<Text>()
+  var cache = Cache.new(1 << 16), warnings = List<Text>(), lines = List<Text>()
   draw(
     notation.parse(text, notation.parse_cell(cell)),
     limits,
     edit cache,
+    warning => warnings.push("warning: {warning}"),
     line => lines.push(line),
   )
-  lines
+  warnings + lines
 }
 
 fn lines_of(text: Str, limits: Limits, cell: Str = "a,b,c") -> List<Line> {
@@ -107,9 +109,15 @@ test "each line's index, total, class and basis agree with the line that it hang
 
 test "a rejection during the walk ends the drawing" {
   var cache = Cache.new(1 << 16)
-  expect draw(notation.parse("-y,x,z"), :depth(2), edit cache, line => {
-    if line.starts_with("│") { fail chain.Rejection.wrong_cell }
-  }) fails chain.Rejection.wrong_cell
+  expect draw(
+    notation.parse("-y,x,z"),
+    :depth(2),
+    edit cache,
+    _ => {},
+    line => {
+      if line.starts_with("│") { fail chain.Rejection.wrong_cell }
+    },
+  ) fails chain.Rejection.wrong_cell
 }
 
 // Returns the columns from this one on.
@@ -119,7 +127,8 @@ fn Line.starting_at(self, name: Str) -> Text {
 
 fn Line.generators(self) -> Text { @starting_at("generators").trim_prefix("generators ") }
 
-// Gives a line back as input, and expects the same group, and the lines that hung from it.
+// Gives a line back as input, and expects no warning, the same group, and the lines that hung from
+// it.
 fn expect_to_go_on(line: Line, later: [Line]) {
   children = later[..later.find_where(next => next.depth() <= line.depth()) else later.size]
     .filter(next => next.depth() == line.depth() + 1)
@@ -129,7 +138,8 @@ fn expect_to_go_on(line: Line, later: [Line]) {
     })
 
   top = "class {line.column("class").pad_end(5)}  {line.starting_at("cell")}"
-  expect drawing(line.generators(), line.column("cell"), :depth(1))[1..] == [top] + children
+  expect drawing(line.generators(), line.column("cell"), :depth(1))
+    == [heading(:depth(1)), top] + children
 }
 
 test "each of an example's maximal subgroups reads back, and has the same lines under it" {
@@ -156,6 +166,12 @@ type Axis = Int where 0 <= it < 3
 type Move = shear(Axis, times: i8) | swap(Axis) | flip(Axis)
 type Moves = List<Move> where it.size <= 6
 
+// Leaves out any warning, which does depend on the basis.
+fn tree_in_halves(text: Str, edges: Matrix) -> List<Text> {
+  drawing(text, notation.basis_text(edges, 2), :depth(1))
+    .filter(line => not line.starts_with("warning: "))
+}
+
 test "any basis of a lattice, of either hand, gives the same tree" (drawn: Drawn, moves: Moves) {
   set_time_limit(120s)
   halves: Matrix = [[4, 0, 0], [1, 3, 0], [2, 1, 6]]
@@ -169,6 +185,11 @@ test "any basis of a lattice, of either hand, gives the same tree" (drawn: Drawn
     }
   }
 
-  expect drawing(drawn.text(), notation.basis_text(edges, 2), :depth(1))
-    == drawing(drawn.text(), notation.basis_text(halves, 2), :depth(1))
+  expect tree_in_halves(drawn.text(), edges) == tree_in_halves(drawn.text(), halves)
+}
+
+test "a warning comes once, and leaves the tree as it would be" {
+  lines = drawing("-y,x,z+1/3", "a,b,c", :depth(2))
+  expect lines[0].starts_with("warning: ")
+  expect lines[1..] == drawing("-y,x,z", "a,b,1/3c", :depth(2))
 }

@@ -22,6 +22,13 @@ echo '-x, 1/2+y, -z' > in
 expect_exit 0 "$PROGRAM" in
 expect_text out 't index 2  total 2  class 1 '
 
+# A warning comes first where both streams go to one place, and one that's lost changes nothing.
+echo '-y,x,z+1/3' > slip
+"$PROGRAM" slip > both 2>&1
+head -n 1 both | grep -q '^subgroups: warning: '
+"$PROGRAM" slip > out 2> /dev/full
+tail -n +2 both | cmp - out
+
 expect_exit 2 "$PROGRAM" missing
 expect_text err 'no such file or folder'
 
