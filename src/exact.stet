@@ -91,6 +91,8 @@ fn minor(m: Matrix, left: Int, right: Int) -> Int {
 
 // Returns the determinant however large it is, for a cell whose edges fit where its volume doesn't.
 pub fn wide_determinant(m: Matrix) -> big.Integer {
+  claim result.value() == exact_determinant(m)
+
   wide_term(m, 0, 1, 2).add(wide_term(m, 1, 2, 0)).add(wide_term(m, 2, 0, 1))
 }
 

@@ -6,10 +6,7 @@ import ./geometry { Linear, Point, linear, origin, point }
 // A lattice of translations. Its basis is in Hermite normal form, so equal lattices have equal
 // bases: the rows are (p, 0, 0), (s, q, 0) and (t, u, r), with 0 <= s, t < p and 0 <= u < q.
 pub type Lattice { pub readonly basis: Matrix }
-  claim is_triangular(@basis)
-  claim 0 <= @basis[1][0] < @basis[0][0]
-    and 0 <= @basis[2][0] < @basis[0][0]
-    and 0 <= @basis[2][1] < @basis[1][1]
+  claim is_normal(@basis)
 
 spec fn is_triangular(basis: Matrix) -> Bool {
   basis[0][1] == 0
@@ -18,6 +15,13 @@ spec fn is_triangular(basis: Matrix) -> Bool {
     and basis[0][0] > 0
     and basis[1][1] > 0
     and basis[2][2] > 0
+}
+
+spec fn is_normal(basis: Matrix) -> Bool {
+  is_triangular(basis)
+    and 0 <= basis[1][0] < basis[0][0]
+    and 0 <= basis[2][0] < basis[0][0]
+    and 0 <= basis[2][1] < basis[1][1]
 }
 
 // Whether `vector` is the sum of these multiples of the basis's rows.
@@ -86,27 +90,97 @@ pub fn Lattice.multiples_of(edge: Int) -> Lattice {
   Lattice { basis: [[edge, 0, 0], [0, edge, 0], [0, 0, edge]] }
 }
 
-// Returns the lattice that has these rows as a basis. It's Euclid's algorithm on each coordinate,
-// which leaves a basis that's in normal form as it is, so that one can't overflow.
+// Returns the lattice that has these rows as a basis.
 pub fn Lattice.with_basis(rows: Matrix) -> Lattice {
   require not exact.wide_determinant(rows).is_zero()
+  claim if succeeds { span_same(result.basis, rows) }
 
-  var basis = rows
-  for axis in reverse 0..3 {
-    for other in 0..axis {
-      while basis[other][axis] != 0 {
-        times = basis[axis][axis] / basis[other][axis]
-        basis[axis] = exact.add_multiple(basis[axis], -times, basis[other])
-        basis.swap(axis, other)
-      }
-    }
+  // A lattice's own basis, which the cell column shows, gives it back however large it is.
+  claim if is_normal(rows) { succeeds and result.basis == rows }
 
-    if basis[axis][axis] < 0 { basis[axis] = exact.scale(-1, basis[axis]) }
-  }
-
+  var basis = triangular(rows)
   basis[1] = reduce_first(basis, 1, basis[1])
   basis[2] = reduce_first(basis, 2, basis[2])
   Lattice { basis }
+}
+
+// Two bases give one lattice if each one's vectors are sums of the other's, whatever their hands.
+pub proof fn any_basis_will_do(first: Matrix, second: Matrix, there: Matrix, back: Matrix) {
+  require exact.exact_determinant(first) != 0, exact.exact_determinant(second) != 0
+  require every row in 0..3 { is_combination(second[row], there[row], first) }
+  require every row in 0..3 { is_combination(first[row], back[row], second) }
+  claim if Lattice.with_basis(first) returns a and Lattice.with_basis(second) returns b {
+    a == b
+  } by {
+    if Lattice.with_basis(first) returns a and Lattice.with_basis(second) returns b {
+      spans_combinations(a, first, b, second, there)
+      spans_combinations(b, second, a, first, back)
+      has_one_basis(a, b)
+    }
+  }
+}
+
+// Whether two bases span the same lattice.
+spec fn span_same(basis: Matrix, other: Matrix) -> Bool {
+  every set: Preimage { set.has_rows(basis) == set.has_rows(other) }
+}
+
+// Returns a triangular basis of the same lattice.
+fn triangular(rows: Matrix) -> Matrix {
+  proved require exact.exact_determinant(rows) != 0
+  claim if succeeds { is_triangular(result) and span_same(result, rows) }
+  claim if is_triangular(rows) { succeeds and result == rows }
+
+  var basis = rows
+  clear(edit basis, 0, 2)
+  clear(edit basis, 1, 2)
+  clear(edit basis, 0, 1)
+  [facing(basis[0], 0), facing(basis[1], 1), facing(basis[2], 2)]
+}
+
+// Returns the vector or its opposite, whichever points up the axis.
+fn facing(vector: Vector, axis: Int) -> Vector {
+  proved require 0 <= axis < 3
+  claim if succeeds {
+    every set: Preimage { set.has(point(result)) == set.has(point(vector)) }
+  } by {
+    preimage_opposite(set, point(vector))
+  }
+
+  if vector[axis] < 0 { exact.scale(-1, vector) } else { vector }
+}
+
+// Clears one row's entry on a later axis, by Euclid's algorithm with that axis's own row.
+fn clear(edit basis: Matrix, row: Int, axis: Int) {
+  proved require 0 <= row < axis < 3
+  claim if (old basis)[row][axis] == 0 { succeeds and basis == old basis }
+  claim if succeeds {
+    basis[row][axis] == 0 and is_recombined(basis, old basis, row, axis)
+  }
+
+  while basis[row][axis] != 0 {
+    invariant is_recombined(basis, old basis, row, axis)
+    invariant if (old basis)[row][axis] == 0 { basis == old basis }
+
+    times = -(basis[axis][axis] / basis[row][axis])
+    spec before = basis
+    basis[axis] = exact.add_multiple(basis[axis], times, basis[row])
+    basis.swap(axis, row)
+    proof euclid_step(before, basis, row, axis, times)
+  }
+}
+
+// Whether just two rows have changed, in a way that keeps the lattice and the zeros that they
+// share.
+spec fn is_recombined(basis: Matrix, before: Matrix, first: Int, second: Int) -> Bool {
+  span_same(basis, before)
+    and (exact.exact_determinant(basis) == 0) == (exact.exact_determinant(before) == 0)
+    and (every row in 0..3 {
+      if row != first and row != second { basis[row] == before[row] }
+    })
+    and if before[first][2] == 0 and before[second][2] == 0 {
+      basis[first][2] == 0 and basis[second][2] == 0
+    }
 }
 
 pub fn Lattice.scaled(self, factor: Int) -> Lattice {

@@ -112,3 +112,58 @@ pub proof fn includes_all(larger: Lattice, smaller: Lattice, vector: Point) {
   is_own_preimage(larger)
   preimage_of_lattice(larger.as_preimage(), smaller, vector)
 }
+
+proof fn preimage_opposite(set: Preimage, vector: Point) {
+  claim set.has(origin().minus(vector)) == set.has(vector)
+
+  preimage_origin(set)
+  if set.has(vector) { preimage_sum(set, origin(), -1, vector) }
+  if set.has(origin().minus(vector)) { preimage_sum(set, origin(), -1, origin().minus(vector)) }
+}
+
+// Adding a multiple of one row to another, and swapping them, keeps the lattice and the volume.
+proof fn euclid_step(before: Matrix, after: Matrix, row: Int, axis: Int, times: Int) {
+  require 0 <= row < axis < 3
+  require after[axis] == before[row], after[3 - row - axis] == before[3 - row - axis]
+  require point(after[row]) == point(before[axis]).plus(point(before[row]).times(times))
+  claim exact.exact_determinant(after) == -exact.exact_determinant(before) by { cases row + axis }
+  claim span_same(after, before)
+
+  prove every set: Preimage {
+    if set.has(point(before[row])) { set.has(point(after[row])) == set.has(point(before[axis])) }
+  } by {
+    preimage_sum(set, point(before[axis]), times, point(before[row]))
+  }
+}
+
+proof fn preimage_of_rows(set: Preimage, rows: Matrix, multiples: Vector, vector: Vector) {
+  require set.has_rows(rows), is_combination(vector, multiples, rows)
+  claim set.has(point(vector))
+
+  preimage_origin(set)
+  first = origin().plus(point(rows[0]).times(multiples[0]))
+  preimage_sum(set, origin(), multiples[0], point(rows[0]))
+  preimage_sum(set, first, multiples[1], point(rows[1]))
+  preimage_sum(set, first.plus(point(rows[1]).times(multiples[1])), multiples[2], point(rows[2]))
+}
+
+proof fn spans_combinations(
+  larger: Lattice,
+  rows: Matrix,
+  smaller: Lattice,
+  sums: Matrix,
+  multiples: Matrix,
+) {
+  require span_same(larger.basis, rows), span_same(smaller.basis, sums)
+  require every row in 0..3 { is_combination(sums[row], multiples[row], rows) }
+  claim larger.includes(smaller)
+
+  is_own_preimage(larger)
+  contains_basis(larger)
+  set = larger.as_preimage()
+  prove set.has_rows(larger.basis)
+  preimage_of_rows(set, rows, multiples[0], sums[0])
+  preimage_of_rows(set, rows, multiples[1], sums[1])
+  preimage_of_rows(set, rows, multiples[2], sums[2])
+  prove set.has_rows(smaller.basis)
+}
