@@ -81,7 +81,7 @@ proof fn has_one_closure(first: Closure, second: Closure) {
   same_members_sorted(first.operations, second.operations, (a, b) => a.rotation < b.rotation)
 }
 
-proof fn closures_go_by_members() {
+pub proof fn closures_go_by_members() {
   claim every first: Closure {
     every second: Closure {
       if first.includes(second) and second.includes(first) { first == second }
