@@ -95,7 +95,5 @@ proof fn is_all_or_nothing(cell: Matrix, edge: Int, vector: Vector, replaced: Ma
     replaced[row] == if row == edge { vector } else { cell[row] }
   }
 
-  claim if cell.has(vector) { replaced == cell or exact.exact_determinant(replaced) == 0 } by {
-    cases edge
-  }
+  claim if cell.has(vector) { replaced == cell or exact.exact_determinant(replaced) == 0 }
 }

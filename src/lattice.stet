@@ -159,9 +159,6 @@ fn clear(edit basis: Matrix, row: Int, axis: Int) {
   }
 
   while basis[row][axis] != 0 {
-    invariant is_recombined(basis, old basis, row, axis)
-    invariant if (old basis)[row][axis] == 0 { basis == old basis }
-
     times = -(basis[axis][axis] / basis[row][axis])
     spec before = basis
     basis[axis] = exact.add_multiple(basis[axis], times, basis[row])

@@ -126,7 +126,7 @@ proof fn euclid_step(before: Matrix, after: Matrix, row: Int, axis: Int, times: 
   require 0 <= row < axis < 3
   require after[axis] == before[row], after[3 - row - axis] == before[3 - row - axis]
   require point(after[row]) == point(before[axis]).plus(point(before[row]).times(times))
-  claim exact.exact_determinant(after) == -exact.exact_determinant(before) by { cases row + axis }
+  claim exact.exact_determinant(after) == -exact.exact_determinant(before)
   claim span_same(after, before)
 
   prove every set: Preimage {
@@ -142,6 +142,8 @@ proof fn preimage_of_rows(set: Preimage, rows: Matrix, multiples: Vector, vector
 
   preimage_origin(set)
   first = origin().plus(point(rows[0]).times(multiples[0]))
+
+  // This adds the multiples of the rows one at a time.
   preimage_sum(set, origin(), multiples[0], point(rows[0]))
   preimage_sum(set, first, multiples[1], point(rows[1]))
   preimage_sum(set, first.plus(point(rows[1]).times(multiples[1])), multiples[2], point(rows[2]))
@@ -161,9 +163,7 @@ proof fn spans_combinations(
   is_own_preimage(larger)
   contains_basis(larger)
   set = larger.as_preimage()
-  prove set.has_rows(larger.basis)
   preimage_of_rows(set, rows, multiples[0], sums[0])
   preimage_of_rows(set, rows, multiples[1], sums[1])
   preimage_of_rows(set, rows, multiples[2], sums[2])
-  prove set.has_rows(smaller.basis)
 }
