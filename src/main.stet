@@ -15,7 +15,7 @@ import ./tree
 // -y,x,z+1/2, from FILE or standard input. With neither --depth nor --index, the depth is 1.
 data Options {
   file: cli.File?,
-  // imply the translations by three vectors, such as 2a,a+b,c
+  // imply the translations by three vectors, such as 2a,a+b,c (a,b,c by default)
   cell: cli.AnyText = cli.AnyText("a,b,c"),
   depth: Positive?,  // stop after N steps; without --index, take only steps of index 4 or less
   index: Positive?,  // stop at a total index of N
