@@ -126,3 +126,9 @@ pub fn product(left: Matrix, right: Matrix) -> Matrix {
 pub fn moved(operation: Operation, point: Vector) -> Vector {
   sum(apply(operation.rotation, point), operation.translation)
 }
+
+pub fn determinant(m: Matrix) -> Int {
+  [a, b, c] = m
+  cross: Vector = [b[1] * c[2] - b[2] * c[1], b[2] * c[0] - b[0] * c[2], b[0] * c[1] - b[1] * c[0]]
+  dot(a, cross).floor_mod(modulus)
+}
