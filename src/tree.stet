@@ -4,6 +4,7 @@ import ./centering
 import ./chain { Chain }
 import ./closure { Closure, Generators }
 import ./descent { Descent, Limits, Node }
+import ./fingerprint
 import ./notation { Input }
 import ./point_group
 
@@ -21,7 +22,7 @@ pub fn draw<E>(
   if not centering.is_standard(top.lattice, input.cell) { warn(warning(top, input.denominator)) }
 
   print(heading(limits))
-  print("{class_text(top)}  {group_text(key, input.denominator)}")
+  print("{class_text(top)}  {type_text(top, key)}  {group_text(key, input.denominator)}")
 
   var margin = List<Text>()
   search.walk(edit cache, Chain.starting_at(top), key, node => {
@@ -46,10 +47,11 @@ fn heading(limits: Limits) -> Text {
 }
 
 fn node_text(node: Node, denominator: Int) -> Text {
-  columns: [Text; 5] = [
+  columns: [Text; 6] = [
     "{node.step.kind.letter} index {node.step.index}",
     "total {node.chain.index}",
     class_text(node.chain.last),
+    type_text(node.chain.last, node.step.subgroup),
     "basis {notation.basis_text(node.chain.last_basis)}",
     group_text(node.step.subgroup, denominator),
   ]
@@ -59,6 +61,10 @@ fn node_text(node: Node, denominator: Int) -> Text {
 
 fn class_text(group: Closure) -> Text {
   "class {point_group.crystal_class(group.rotations()).pad_end("4/mmm".size)}"
+}
+
+fn type_text(group: Closure, key: Generators) -> Text {
+  "type {fingerprint.type_of(group, key).title()}"
 }
 
 fn group_text(key: Generators, denominator: Int) -> Text {

@@ -1,5 +1,6 @@
 import ./exact { Matrix }
 import ./examples { Drawn, Example }
+import ./group_type { GroupType }
 
 // Returns how many lines are drawn, or none if the input is refused.
 fn line_count(text: Str) -> Int? {
@@ -137,7 +138,7 @@ fn expect_to_go_on(line: Line, later: [Line]) {
       "{step}  total {child.number("index")}  {child.starting_at("class")}"
     })
 
-  top = "class {line.column("class").pad_end(5)}  {line.starting_at("cell")}"
+  top = "{line.starting_at("class").cut_text("  basis ").0}  {line.starting_at("cell")}"
   expect drawing(line.generators(), line.column("cell"), :depth(1))
     == [heading(:depth(1)), top] + children
 }
@@ -192,4 +193,25 @@ test "a warning comes once, and leaves the tree as it would be" {
   lines = drawing("-y,x,z+1/3", "a,b,c", :depth(2))
   expect lines[0].starts_with("warning: ")
   expect lines[1..] == drawing("-y,x,z", "a,b,1/3c", :depth(2))
+}
+
+// Returns the types of the maximal subgroups of one kind, up to index 4, as their numbers in order.
+fn numbers_below(row: GroupType, kind: Str) -> List<Int> {
+  lines = lines_of(row.generators, :depth(1)).filter(line => line.columns.starts_with(kind))
+  lines.map(line => line.group_type().number).sorted()
+}
+
+fn Line.group_type(self) -> GroupType {
+  found =
+    GroupType.all.first_where(row => row.symbol == @column("type")) else panic("it's a symbol")
+  found
+}
+
+test "the maximal subgroups have the types that the International Tables list" {
+  expect numbers_below(:pnma, "t") == [11, 14, 14, 19, 26, 31, 33]
+  expect numbers_below(:i41_amd, "t") == [70, 74, 88, 98, 109, 119, 122]
+  expect numbers_below(:p63_mmc, "t") == [63, 63, 63, 163, 164, 176, 182, 186, 187, 190]
+  expect numbers_below(:ia_3d, "t") == [142, 142, 142, 167, 167, 167, 167, 206, 214, 220]
+  expect numbers_below(:fm_3m, "k") == [221, 221, 221, 221, 224, 224, 224, 224]
+  expect numbers_below(:i4132, "k") == [212, 213]
 }

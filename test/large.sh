@@ -9,6 +9,10 @@ echo '-y,x,z; z,x,y; -x,-y,-z' > pm-3m
 "$PROGRAM" pm-3m --depth 4 --memory 1M --stats > tight 2> stats
 cmp roomy tight
 
+# Of Pm-3m's 40,165 subgroups up to index 24, 120 are Pnma.
+"$PROGRAM" pm-3m --index 24 > to-24
+test "$(grep -c '  type Pnma (62)  ' to-24)" -eq 120
+
 # They fill a third of the limit, to within the size of one.
 kept=$(sed 's/.* \([0-9]*\) bytes kept/\1/' stats)
 test "$kept" -le 349525
@@ -32,7 +36,7 @@ sed -n 's/.* cell \([^ ]*\)  generators /\1 /p' deep > groups
 test "$(wc -l < groups)" -gt 60
 while read -r cell generators; do
   echo "$generators" | "$PROGRAM" --cell "$cell" --index 1 > again 2> err
-  test "$(tail -n 1 again)" = "class 1      cell $cell  generators $generators"
+  test "$(tail -n 1 again)" = "class 1      type P1 (1)  cell $cell  generators $generators"
   test ! -s err
 done < groups
 
@@ -40,5 +44,5 @@ done < groups
 cell=1099511627776a,1099511627776b,1099511627776c
 "$PROGRAM" pm-3m --cell "$cell" > huge 2> err
 test "$(grep -c ' total [0-9]' huge)" -eq 22
-grep -q "^class m-3m   cell $cell " huge
+grep -q "^class m-3m   type Pm-3m (221)  cell $cell " huge
 test ! -s err
