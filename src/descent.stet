@@ -6,6 +6,7 @@ import ./closure { Closure, Generators }
 import ./maximal
 import ./point_group { Catalog }
 import ./step { Step }
+import ./target { Target }
 
 // A space group has infinitely many maximal subgroups, but above this index they're all isomorphic
 // to it.
@@ -41,16 +42,16 @@ pub fn Limits.max_step_index(self, chain_depth: Int, chain_index: Int) -> Int {
 }
 
 // A subgroup in the tree. `step` is the last of `chain`.
-pub data Node { step: read Step, chain: read Chain, is_last_child: Bool }
+pub data Node { step: read Step, chain: read Chain, is_last_child: Bool, is_match: Bool }
 
-pub type Descent { limits: Limits, catalog: Catalog }
+pub type Descent { limits: Limits, target: Target?, catalog: Catalog }
 
-pub fn Descent.new(group: Closure, limits: Limits) -> Descent {
-  Descent { limits, catalog: Catalog.of(group.rotations()) }
+pub fn Descent.new(group: Closure, limits: Limits, target: Target? = none) -> Descent {
+  Descent { limits, target, catalog: Catalog.of(group.rotations()) }
 }
 
 // Visits each subgroup below the end of the chain, before its own subgroups. `key` is the canonical
-// generators of the chain's last group.
+// generators of the chain's last group. With a target, it leaves out those that lead to no match.
 pub fn Descent.walk<E>(
   self,
   edit cache: Cache,
@@ -60,8 +61,8 @@ pub fn Descent.walk<E>(
 ) {
   // Each step waits until the next one is found, which shows that it isn't the last.
   var waiting: Step? = none
-  max_index = @limits.max_step_index(chain.depth(), chain.index)
-  maximal.each_step(chain.last, key, @catalog, max_index, step => {
+  @each_step(chain, key, step => {
+    if @target is not none and not @leads_to_match(edit cache, chain, step) { return }
     if replace(edit waiting, step) is some(earlier) {
       @descend(edit cache, chain, earlier, false, visit)
     }
@@ -79,6 +80,39 @@ fn Descent.descend<E>(
   visit: fn(Node) fails E,
 ) {
   longer = chain.extended(step, cache.closure_of(step.subgroup))
-  visit(Node { step, chain: longer, is_last_child })
+  visit(Node {
+    step,
+    chain: longer,
+    is_last_child,
+    is_match: @is_match(longer.last, step.subgroup),
+  })
+
   @walk(edit cache, longer, step.subgroup, visit)
+}
+
+fn Descent.each_step<E>(self, chain: Chain, key: Generators, visit: fn(Step) fails E) {
+  max_index = @limits.max_step_index(chain.depth(), chain.index)
+  maximal.each_step(chain.last, key, @catalog, max_index, visit)
+}
+
+fn Descent.is_match(self, group: Closure, key: Generators) -> Bool {
+  @target is some(target) and target.is_met_by(group, key)
+}
+
+data MatchFound {}
+
+// Returns whether the step's subgroup is a match, or has one below it. Looking ahead like this, as
+// far as the first match, repeats some work. But holding lines back until their branches were known
+// could take any amount of memory.
+fn Descent.leads_to_match(self, edit cache: Cache, chain: Chain, step: Step) -> Bool {
+  longer = chain.extended(step, cache.closure_of(step.subgroup))
+  if @is_match(longer.last, step.subgroup) { return true }
+
+  @each_step(longer, step.subgroup, next => {
+    if @leads_to_match(edit cache, longer, next) { fail MatchFound {} }
+  }) catch MatchFound(_) {
+    return true
+  }
+
+  false
 }

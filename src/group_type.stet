@@ -237,3 +237,13 @@ pub table GroupType | number: Int | symbol: Str  | generators: Str {
 
 // Returns the symbol and the number, as in "P2_1/c (14)".
 pub fn GroupType.title(self) -> Text { "{@symbol} ({@number})" }
+
+// Returns the type that has this number or symbol, ignoring case, spaces and underscores.
+pub fn GroupType.named(name: Str) -> GroupType? {
+  wanted = bare(name)
+  number = wanted.parse_digits(10)
+  found = try GroupType.all.first_where(row => number == row.number or wanted == bare(row.symbol))
+  found
+}
+
+fn bare(name: Str) -> Text { name.words().list().join("").replace("_", "").lower_ascii() }

@@ -198,3 +198,33 @@ test "it's in I222 and I23 that the twofold axes meet" {
   expect GroupType.i222.generators == "-x,-y,z; x,-y,-z; x+1/2,y+1/2,z+1/2"
   expect GroupType.i23.generators == "-x,-y,z; z,x,y; x+1/2,y+1/2,z+1/2"
 }
+
+test "each type is found by its number, and by its symbol however that's spaced" {
+  for row in GroupType.all {
+    expect GroupType.named("{row.number}") == row
+    expect GroupType.named(row.symbol) == row
+    expect GroupType.named(row.symbol.replace("_", "").upper_ascii()) == row
+    expect GroupType.named(" {row.symbol.replace("_", " _ ").lower_ascii()} ") == row
+  }
+}
+
+expect GroupType.named(each("P 21/c", "p2_1/C", " 1 4", "014")) == :p21_c
+
+expect GroupType.named(
+  each(
+    "",
+    "_",
+    "0",
+    "231",
+    "-1",
+    "+14",
+    "14.0",
+    "99999999999999999999",
+    "Pbnm",
+    "P21/n",
+    "Cmca",
+    "Pm3m",
+    "P121/c1",
+    "Pnma (62)",
+  )
+) is none

@@ -1,4 +1,4 @@
-// subgroups [--cell BASIS] [--depth N] [--index N] [--memory SIZE] [--stats] [FILE]
+// subgroups [--cell BASIS] [--depth N] [--index N] [--to TYPE] [--memory SIZE] [--stats] [FILE]
 import cli
 import io
 import settings
@@ -8,7 +8,9 @@ import ./chain
 import ./closure
 import ./descent { Limits, Positive }
 import ./exact
+import ./group_type { GroupType }
 import ./notation
+import ./target { Target }
 import ./tree
 
 // Prints a tree of a space group's maximal subgroups. It reads the group's generators, such as
@@ -19,16 +21,18 @@ data Options {
   cell: cli.AnyText = cli.AnyText("a,b,c"),
   depth: Positive?,  // stop after N steps; without --index, take only steps of index 4 or less
   index: Positive?,  // stop at a total index of N
+  to: TypeName?,     // show only the chains to a type, such as Pnma or 62
   // keep at most SIZE of closures, such as 512K or 2G
   memory: MemoryLimit = MemoryLimit { bytes: 64 * mebibyte },
   stats: Bool,  // say on standard error how well the closures were reused
-}
+} where to is none or depth is not none or index is not none, "--to needs --depth or --index"
 
 Options is cli.Cli {
   file as "FILE",
   cell as "--cell BASIS",
   depth as "-d --depth",
   index as "-i --index",
+  to as "--to TYPE",
   memory as "-m --memory SIZE"
 }
 
@@ -50,6 +54,19 @@ MemoryLimit is FromText {
   }
 }
 
+data TypeName { group_type: GroupType }
+
+TypeName is Shown {
+  fn text(self) -> Text { @group_type.symbol }
+}
+
+TypeName is FromText {
+  misfit =
+    "must be a standard setting's symbol, such as Pnma, or else give the number, from 1 to 230"
+
+  fn read(text: Str) -> TypeName? { TypeName { group_type: try GroupType.named(text) } }
+}
+
 fn Options.limits(self) -> Limits {
   match (@depth, @index) {
     (some(depth), some(index)) => :both(depth, index)
@@ -66,9 +83,10 @@ fn run(options: Options) {
   claim if succeeds { tree.draw never failed }
 
   input = read_generators(options.file, notation.parse_cell(options.cell.text()))
+  target = options.to.map(name => Target { group_type: name.group_type })
   var cache = Cache.new(options.memory.bytes)
   io.with_stdout(
-    add => tree.draw(input, options.limits(), edit cache, warn, line => add("{line}\n"))
+    add => tree.draw(input, options.limits(), target, edit cache, warn, line => add("{line}\n"))
   )
   if options.stats {
     io.print_error(

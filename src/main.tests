@@ -306,6 +306,83 @@ test "a left-handed cell doesn't mirror the types" with scenarios {
   })
 }
 
+test "the search goes on below a match, and the first group isn't one" with scenarios {
+  with_tool(() => {
+    tree = """
+      Maximal subgroups to total index 9, on chains to type P4_1 (76)
+      class 4      type P4_1 (76)  cell a,b,c  generators -y,x,z+1/4
+      ├─ k index 2  total 2  class 4      type P4_1 (76)  basis 2a,a+b,c  cell 2a,a+b,c  generators -y,x,z+1/4  # match
+      │  ├─ k index 2  total 4  class 4      type P4_1 (76)  basis a,-a+2b,c  cell 2a,2b,c  generators -y,x,z+1/4  # match
+      │  │  ├─ k index 2  total 8  class 4      type P4_1 (76)  basis 2a,a+b,c  cell 4a,2a+2b,c  generators -y,x,z+1/4  # match
+      │  │  └─ k index 2  total 8  class 4      type P4_1 (76)  basis 2a,a+b,c  cell 4a,2a+2b,c  generators -y+2,x,z+1/4  # match
+      │  └─ k index 2  total 4  class 4      type P4_1 (76)  basis a,-a+2b,c  cell 2a,2b,c  generators -y+1,x+1,z+1/4  # match
+      │     ├─ k index 2  total 8  class 4      type P4_1 (76)  basis 2a,a+b,c  cell 4a,2a+2b,c  generators -y+1,x+1,z+1/4  # match
+      │     └─ k index 2  total 8  class 4      type P4_1 (76)  basis 2a,a+b,c  cell 4a,2a+2b,c  generators -y+3,x+1,z+1/4  # match
+      ├─ k index 2  total 2  class 4      type P4_1 (76)  basis 2a,a+b,c  cell 2a,a+b,c  generators -y+1,x,z+1/4  # match
+      │  ├─ k index 2  total 4  class 4      type P4_1 (76)  basis a,-a+2b,c  cell 2a,2b,c  generators -y+1,x,z+1/4  # match
+      │  │  ├─ k index 2  total 8  class 4      type P4_1 (76)  basis 2a,a+b,c  cell 4a,2a+2b,c  generators -y+1,x,z+1/4  # match
+      │  │  └─ k index 2  total 8  class 4      type P4_1 (76)  basis 2a,a+b,c  cell 4a,2a+2b,c  generators -y+3,x,z+1/4  # match
+      │  └─ k index 2  total 4  class 4      type P4_1 (76)  basis a,-a+2b,c  cell 2a,2b,c  generators -y,x+1,z+1/4  # match
+      │     ├─ k index 2  total 8  class 4      type P4_1 (76)  basis 2a,a+b,c  cell 4a,2a+2b,c  generators -y,x+1,z+1/4  # match
+      │     └─ k index 2  total 8  class 4      type P4_1 (76)  basis 2a,a+b,c  cell 4a,2a+2b,c  generators -y+2,x+1,z+1/4  # match
+      ├─ k index 3  total 3  class 4      type P4_3 (78)  basis a,b,3c  cell a,b,3c  generators -y,x,z+9/4
+      │  └─ k index 3  total 9  class 4      type P4_1 (76)  basis a,b,3c  cell a,b,9c  generators -y,x,z+9/4  # match
+      ├─ k index 5  total 5  class 4      type P4_1 (76)  basis a,b,5c  cell a,b,5c  generators -y,x,z+5/4  # match
+      ├─ k index 5  total 5  class 4      type P4_1 (76)  basis 5a,3a+b,c  cell 5a,3a+b,c  generators -y,x,z+1/4  # match
+      ├─ k index 5  total 5  class 4      type P4_1 (76)  basis 5a,3a+b,c  cell 5a,3a+b,c  generators -y+1,x,z+1/4  # match
+      ├─ k index 5  total 5  class 4      type P4_1 (76)  basis 5a,3a+b,c  cell 5a,3a+b,c  generators -y+2,x,z+1/4  # match
+      ├─ k index 5  total 5  class 4      type P4_1 (76)  basis 5a,3a+b,c  cell 5a,3a+b,c  generators -y+3,x,z+1/4  # match
+      ├─ k index 5  total 5  class 4      type P4_1 (76)  basis 5a,3a+b,c  cell 5a,3a+b,c  generators -y+4,x,z+1/4  # match
+      ├─ k index 5  total 5  class 4      type P4_1 (76)  basis 5a,2a+b,c  cell 5a,2a+b,c  generators -y,x,z+1/4  # match
+      ├─ k index 5  total 5  class 4      type P4_1 (76)  basis 5a,2a+b,c  cell 5a,2a+b,c  generators -y+1,x,z+1/4  # match
+      ├─ k index 5  total 5  class 4      type P4_1 (76)  basis 5a,2a+b,c  cell 5a,2a+b,c  generators -y+2,x,z+1/4  # match
+      ├─ k index 5  total 5  class 4      type P4_1 (76)  basis 5a,2a+b,c  cell 5a,2a+b,c  generators -y+3,x,z+1/4  # match
+      ├─ k index 5  total 5  class 4      type P4_1 (76)  basis 5a,2a+b,c  cell 5a,2a+b,c  generators -y+4,x,z+1/4  # match
+      ├─ k index 9  total 9  class 4      type P4_1 (76)  basis 3a,3b,c  cell 3a,3b,c  generators -y,x,z+1/4  # match
+      ├─ k index 9  total 9  class 4      type P4_1 (76)  basis 3a,3b,c  cell 3a,3b,c  generators -y,x+1,z+1/4  # match
+      ├─ k index 9  total 9  class 4      type P4_1 (76)  basis 3a,3b,c  cell 3a,3b,c  generators -y,x+2,z+1/4  # match
+      ├─ k index 9  total 9  class 4      type P4_1 (76)  basis 3a,3b,c  cell 3a,3b,c  generators -y+1,x,z+1/4  # match
+      ├─ k index 9  total 9  class 4      type P4_1 (76)  basis 3a,3b,c  cell 3a,3b,c  generators -y+1,x+1,z+1/4  # match
+      ├─ k index 9  total 9  class 4      type P4_1 (76)  basis 3a,3b,c  cell 3a,3b,c  generators -y+1,x+2,z+1/4  # match
+      ├─ k index 9  total 9  class 4      type P4_1 (76)  basis 3a,3b,c  cell 3a,3b,c  generators -y+2,x,z+1/4  # match
+      ├─ k index 9  total 9  class 4      type P4_1 (76)  basis 3a,3b,c  cell 3a,3b,c  generators -y+2,x+1,z+1/4  # match
+      └─ k index 9  total 9  class 4      type P4_1 (76)  basis 3a,3b,c  cell 3a,3b,c  generators -y+2,x+2,z+1/4  # match
+      Chains found: 35
+
+      """
+    expect run_command("--to 'p 41' -i 9", input: "-y,x,z+1/4\n") == CommandResult { stdout: tree }
+  })
+}
+
+test "finding no chain isn't an error" with scenarios {
+  with_tool(() => {
+    tree = """
+      Maximal subgroups to depth 2, by steps of index 4 or less, on chains to type Fd-3m (227)
+      class m-3m   type Pm-3m (221)  cell a,b,c  generators -y,x,z; -z,y,x; -x,-y,-z
+      Chains found: 0
+
+      """
+    expect run_command("--to Fd-3m -d 2", input: "-y,x,z; z,x,y; -x,-y,-z\n")
+      == CommandResult { stdout: tree }
+  })
+}
+
+test "a type that isn't one of the 230 is a bad option, and so is a type with no limit"
+    with scenarios {
+  with_tool(() => {
+    input = each("-y,x,z; z,x,y; -x,-y,-z\n", "nonsense")
+    for name in ["Pbnm", "231", "0", "''"] {
+      expect run_command("--to {name} -i 24", input: input) == refusal(
+        2,
+        "--to must be a standard setting's symbol, such as Pnma, or else give the number, from 1 to 230 (see --help)",
+      )
+    }
+
+    expect run_command("--to Pnma", input: input)
+      == refusal(2, "--to needs --depth or --index (see --help)")
+  })
+}
+
 // No input leads to a rejected step, so this stands in for a main that has met one.
 fn main_after_rejection() -> u8 { report_rejection(:wrong_order) }
 

@@ -7,30 +7,36 @@ import ./descent { Descent, Limits, Node }
 import ./fingerprint
 import ./notation { Input }
 import ./point_group
+import ./target { Target }
 
 // Passes each line to `print` as soon as it's known, and any warning to `warn` before them.
 pub fn draw<E>(
   input: Input,
   limits: Limits,
+  target: Target?,
   edit cache: Cache,
   warn: fn(Str),
   print: fn(Str) fails E,
 ) {
   top = Frozen.of(Closure.of(input.generators))
   key = top.key()
-  search = Descent.new(top, limits)
+  search = Descent.new(top, limits, target)
   if not centering.is_standard(top.lattice, input.cell) { warn(warning(top, input.denominator)) }
 
-  print(heading(limits))
+  print(heading(limits) + if target is some(sought) { target_text(sought) } else { "" })
   print("{class_text(top)}  {type_text(top, key)}  {group_text(key, input.denominator)}")
 
-  var margin = List<Text>()
+  var margin = List<Text>(), matches = 0
   search.walk(edit cache, Chain.starting_at(top), key, node => {
     margin.truncate(node.chain.depth() - 1)
     branch = if node.is_last_child { "└─ " } else { "├─ " }
-    print("{margin.join("")}{branch}{node_text(node, input.denominator)}")
+    remark = if node.is_match { "  # match" } else { "" }
+    print("{margin.join("")}{branch}{node_text(node, input.denominator)}{remark}")
+    if node.is_match { matches += 1 }
     margin.push(if node.is_last_child { "   " } else { "│  " })
   })
+
+  if target is not none { print("Chains found: {matches}") }
 }
 
 fn warning(group: Closure, denominator: Int) -> Text {
@@ -45,6 +51,8 @@ fn heading(limits: Limits) -> Text {
     :both(depth, index) => "to depth {depth} and total index {index}"
   }
 }
+
+fn target_text(target: Target) -> Text { ", on chains to type {target.group_type.title()}" }
 
 fn node_text(node: Node, denominator: Int) -> Text {
   columns: [Text; 6] = [

@@ -5,7 +5,7 @@ import ./group_type { GroupType }
 // Returns how many lines are drawn, or none if the input is refused.
 fn line_count(text: Str) -> Int? {
   var cache = Cache.new(1 << 16), count = 0
-  draw(notation.parse(text), :depth(1), edit cache, _ => {}, _ => count += 1) catch failure {
+  draw(notation.parse(text), :depth(1), none, edit cache, _ => {}, _ => count += 1) catch failure {
     if failure is chain.Rejection(rejection) { panic("a step was rejected: {rejection.message}") }
     return none
   }
@@ -36,11 +36,18 @@ expect line_count("-x+2000z+1/999983,-y,z") == line_count("-x,-y,z")
 data Line { margin: Text, branch: Text, columns: Text }
 
 // Returns any warning, and then the tree.
-fn drawing(text: Str, cell: Str, limits: Limits) -> List<Text> {
-  var cache = Cache.new(1 << 16), warnings = List<Text>(), lines = List<Text>()
+fn drawing(
+  text: Str,
+  cell: Str,
+  limits: Limits,
+  target: Target? = none,
+  max_bytes: Int = 1 << 16,
+) -> List<Text> {
+  var cache = Cache.new(max_bytes), warnings = List<Text>(), lines = List<Text>()
   draw(
     notation.parse(text, notation.parse_cell(cell)),
     limits,
+    target,
     edit cache,
     warning => warnings.push("warning: {warning}"),
     line => lines.push(line),
@@ -113,6 +120,7 @@ test "a rejection during the walk ends the drawing" {
   expect draw(
     notation.parse("-y,x,z"),
     :depth(2),
+    none,
     edit cache,
     _ => {},
     line => {
@@ -214,4 +222,55 @@ test "the maximal subgroups have the types that the International Tables list" {
   expect numbers_below(:ia_3d, "t") == [142, 142, 142, 167, 167, 167, 167, 206, 214, 220]
   expect numbers_below(:fm_3m, "k") == [221, 221, 221, 221, 224, 224, 224, 224]
   expect numbers_below(:i4132, "k") == [212, 213]
+}
+
+// Takes a whole tree's lines, and follows the ticket's words: it marks the matches, leaves out each
+// line that isn't one and has none under it, redraws the branches, and counts.
+fn pruned(lines: [Line], is_match: fn(Line) -> Bool) -> List<Text> {
+  marks = lines.map(line => is_match(line))
+  var kept = List<Line>()
+  for at, line in lines {
+    under =
+      lines[at + 1..].find_where(next => next.depth() <= line.depth()) else lines.size - at - 1
+    if marks[at] {
+      kept.push(Line { ..line, columns: "{line.columns}  # match" })
+    } else if marks[at..=at + under].has(true) {
+      kept.push(line)
+    }
+  }
+
+  var texts = List<Text>()
+  for at, line in kept {
+    var text = ""
+    for level in 1..line.depth() {
+      text.add(if continues_at(level, kept[at + 1..]) { "│  " } else { "   " })
+    }
+
+    text.add(if continues_at(line.depth(), kept[at + 1..]) { "├─ " } else { "└─ " })
+    texts.push(text + line.columns)
+  }
+
+  texts + ["Chains found: {marks.count(mark => mark)}"]
+}
+
+// Limits of each kind that keep any group's whole tree small.
+table SmallLimits | limits: Limits {
+  one_step        | :depth(1)
+  two_steps       | :depth(2)
+  up_to_8         | :index(8)
+  two_up_to_10    | :both(2, 10)
+}
+
+test "a type leaves just the chains to it, whatever the memory limit" (
+  drawn: Drawn,
+  small: SmallLimits,
+  choice: u16,
+  max_bytes: u16,
+) {
+  set_time_limit(120s)
+  lines = lines_of(drawn.text(), small.limits)
+  group_type = lines[Int(choice) % lines.size].group_type()
+  found = drawing(drawn.text(), "a,b,c", small.limits, Target { group_type }, max_bytes)
+    .filter(line => not line.starts_with("warning: "))
+  expect found[2..] == pruned(lines, line => line.column("type") == group_type.symbol)
 }
