@@ -92,7 +92,7 @@ fn Descent.descend<E>(
 
 fn Descent.each_step<E>(self, chain: Chain, key: Generators, visit: fn(Step) fails E) {
   max_index = @limits.max_step_index(chain.depth(), chain.index)
-  maximal.each_step(chain.last, key, @catalog, max_index, visit)
+  maximal.each_step(chain.last, key, @catalog, max_index, none, visit)
 }
 
 fn Descent.is_match(self, group: Closure, key: Generators) -> Bool {

@@ -5,9 +5,16 @@ import ./search { FiniteGroup, listed }
 import ./step { Kind }
 import ./supercells
 
-fn steps_from(group: Closure, max_index: Int) -> List<Step> {
+fn steps_from(group: Closure, max_index: Int, kept: Lattice? = none) -> List<Step> {
   var steps = List<Step>()
-  each_step(group, group.key(), Catalog.of(group.rotations()), max_index, step => steps.push(step))
+  each_step(
+    group,
+    group.key(),
+    Catalog.of(group.rotations()),
+    max_index,
+    kept,
+    step => steps.push(step),
+  )
   steps
 }
 
@@ -173,4 +180,46 @@ test "so are the k steps of any group, further down any chain" (drawn: Drawn, ro
   }
 
   for index in [5, 7, 8, 9, 13] { expect_same_as_supercells(group, index) }
+}
+
+// A lattice with the multiples of the group's by `scale`, and some more of its vectors.
+table Scale | factor: Int {
+  two       | 2
+  three     | 3
+  five      | 5
+  seven     | 7
+  twelve    | 12
+}
+
+test "a kept lattice leaves the steps that have it, in the same order" (
+  drawn: Drawn,
+  scale: Scale,
+  first: [u8; 3]?,
+  second: [u8; 3]?,
+) {
+  set_time_limit(120s)
+  group = closure_of(drawn.text())
+  var kept = group.lattice.scaled(scale.factor)
+  for [x, y, z] in [first, second].filter_map(extra => extra) {
+    kept = kept.including(group.lattice.vector_at([x, y, z]))
+  }
+
+  expected =
+    steps_from(group, 9).filter(step => kept.basis.all(vector => step.subgroup.lattice.has(vector)))
+  expect steps_from(group, 9, kept) == expected
+}
+
+test "a kept lattice may take a step whose index is a cube" {
+  group = Example.pm_3m.closure()
+  expect steps_from(group, 125, group.lattice.scaled(3)).count(step => step.index == 27) == 27
+  expect steps_from(group, 125, group.lattice.scaled(9).including([3, 0, 0]).including([0, 1, 0]))
+    .all(step => step.kind is :translationengleiche)
+}
+
+test "no time goes on the cells that lack a kept lattice, however many there are" {
+  prime = 1_000_003
+  kept = Lattice.with_basis([[1, 0, 0], [0, 1, 0], [0, 0, prime * prime]])
+  expect steps_from(Example.p1.closure(), Int.max_value(), kept)
+      .map(step => step.subgroup.lattice.basis)
+    == [[[1, 0, 0], [0, 1, 0], [0, 0, prime]]]
 }

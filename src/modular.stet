@@ -30,6 +30,27 @@ pub fn prime_power(number: Int) -> (Field, Int)? {
   if rest == 1 { (Field { prime }, exponent) } else { none }
 }
 
+// Returns the powers of primes that divide `number` and are at most `limit`, in ascending order.
+pub fn prime_powers_in(number: Int, limit: Int) -> List<Int> {
+  require number >= 1
+
+  var powers = List<Int>(), rest = number, divisor = 2
+  while divisor <= limit and divisor <= rest / divisor {
+    var power = 1
+    while rest % divisor == 0 {
+      rest /= divisor
+      power *= divisor
+      powers.push(power)
+    }
+
+    divisor += 1
+  }
+
+  // What's left is a prime, unless it's above the limit.
+  if rest > 1 { powers.push(rest) }
+  powers.filter(power => power <= limit).sorted()
+}
+
 fn Field.multiply_add(self, a: Int, b: Int, c: Int) -> Int {
   exact.multiply_add(a.floor_mod(@prime), b.floor_mod(@prime), c.floor_mod(@prime)) % @prime
 }
@@ -44,6 +65,12 @@ fn Field.power(self, base: Int, exponent: Int) -> Int {
 // Returns row + factor * other.
 fn Field.add_multiple(self, row: [Int], factor: Int, other: [Int]) -> Row {
   List.filled_by(row.size, at => @multiply_add(factor, other[at], row[at]))
+}
+
+pub fn Field.dot(self, row: [Int], other: [Int]) -> Int {
+  var sum = 0
+  for at, entry in row { sum = @multiply_add(entry, other[at], sum) }
+  sum
 }
 
 // Returns the numbers whose nth power is 1, in ascending order.
@@ -114,6 +141,20 @@ pub fn Field.null_space(self, rows: [Row], width: Int) -> List<Row> {
   }
 
   basis
+}
+
+// Returns a basis of the space's vectors whose dot product with every constraint is zero. From it,
+// `each_line` visits those lines just as it does from the space's own basis, and in the same order.
+pub fn Field.subspace(self, basis: [Row], constraints: [Row]) -> List<Row> {
+  equations = constraints.map(constraint => basis.map(vector => @dot(constraint, vector)))
+  combinations = @echelon(@null_space(equations, basis.size))
+  combinations
+    .sorted_by(factors => pivot_of(factors) else panic("a row isn't zero"))
+    .map(factors => {
+      var sum = List.filled(basis[0].size, 0)
+      for at, vector in basis { sum = @add_multiple(sum, factors[at], vector) }
+      sum
+    })
 }
 
 pub fn Solutions.each<E>(self, visit: fn(Row) fails E) {

@@ -33,3 +33,13 @@ test "each line is visited once" {
   field.each_line([[1, 0, 0], [0, 1, 0], [0, 0, 1]], line => lines.push(line))
   expect lines.sorted() == every_vector(3).filter(x => x.first_where(entry => entry != 0) == 1)
 }
+
+test "the prime powers in a number are those that trying each one finds" (number: u16, limit: u16) {
+  whole = Int(number) + 1
+  expected = List
+    .filled_by(min(whole, limit), at => at + 1)
+    .filter(divisor => divisor > 1 and whole % divisor == 0 and prime_power(divisor) is not none)
+  expect prime_powers_in(whole, limit) == expected
+}
+
+expect prime_powers_in(Int.max_value(), 100) == [7, 49, 73]

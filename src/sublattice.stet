@@ -14,38 +14,57 @@ const common_order = 12
 // The forms are in echelon form.
 pub data Sublattice { lattice: Lattice, field: Field, forms: List<Row> }
 
-// How a point group's generators act on a lattice, in the lattice's own basis.
-pub type Action { lattice: Lattice, on_forms: List<Matrix>, on_vectors: List<Matrix> }
+// How a point group's generators act on a lattice, in the lattice's own basis. `kept` is the
+// vectors that every sublattice has to have, in that basis too.
+pub type Action {
+  lattice: Lattice,
+  on_forms: List<Matrix>,
+  on_vectors: List<Matrix>,
+  kept: List<Row>,
+}
 
-pub fn Action.of(lattice: Lattice, rotations: [Matrix]) -> Action {
+pub fn Action.of(lattice: Lattice, rotations: [Matrix], kept: [Vector] = []) -> Action {
   on_forms = rotations.map(rotation => {
     images = exact.product(lattice.basis, exact.transpose(rotation))
     lattice.coordinates_of_rows(images) else panic("a group's rotations keep its lattice")
   })
 
-  Action { lattice, on_forms, on_vectors: on_forms.map(exact.transpose) }
+  Action {
+    lattice,
+    on_forms,
+    on_vectors: on_forms.map(exact.transpose),
+    kept: kept.map(vector => copy vector[..]),
+  }
 }
 
-// Visits each maximal sublattice that has this index.
+// Visits each maximal sublattice that has this index and the kept vectors. The time that it takes
+// doesn't grow with the number of those that lack them.
 pub fn Action.each_maximal<E>(self, index: Int, visit: fn(Sublattice) fails E) {
   (field, dimension) = modular.prime_power(index) else return
   match dimension {
     1 => for space in eigenspaces(field, @on_forms) {
-      field.each_line(space, form => visit(@sublattice(field, [form])))
+      forms = if @kept.is_empty() { space } else { field.subspace(space, @kept) }
+      field.each_line(forms, form => visit(@sublattice(field, [form])))
     }
-    // A plane of forms is kept if the line of vectors on which they vanish is.
+    // A plane of forms is kept if the line of vectors on which they vanish is. If that line isn't
+    // its whole eigenspace, then a plane of vectors is kept as well, so the sublattice isn't
+    // maximal.
     2 => for space in eigenspaces(field, @on_vectors) {
-      field.each_line(space, vector => {
-        if eigenspaces(field, @on_forms, [vector]).is_empty() {
-          visit(@sublattice(field, field.null_space([vector], 3)))
-        }
-      })
+      if space.size == 1 and eigenspaces(field, @on_forms, space).is_empty() {
+        @visit_if_kept(field, field.null_space(space, 3), visit)
+      }
     }
     3 => if eigenspaces(field, @on_forms).is_empty()
         and eigenspaces(field, @on_vectors).is_empty() {
-      visit(@sublattice(field, field.null_space([], 3)))
+      @visit_if_kept(field, field.null_space([], 3), visit)
     }
     else => {}
+  }
+}
+
+fn Action.visit_if_kept<E>(self, field: Field, forms: [Row], visit: fn(Sublattice) fails E) {
+  if forms.all(form => @kept.all(vector => field.dot(form, vector) == 0)) {
+    visit(@sublattice(field, forms))
   }
 }
 
