@@ -41,6 +41,15 @@ pub fn Limits.max_step_index(self, chain_depth: Int, chain_index: Int) -> Int {
   }
 }
 
+// Returns a limit on how many times larger a chain's index can still get, or none if there's no
+// such limit within 64 bits.
+pub fn Limits.max_growth(self, chain_depth: Int, chain_index: Int) -> Int? {
+  match self {
+    :depth(depth) => usual_step_index.checked_pow(depth - chain_depth)
+    :index(_) | :both(_, _) => @max_step_index(chain_depth, chain_index)
+  }
+}
+
 // A subgroup in the tree. `step` is the last of `chain`.
 pub data Node { step: read Step, chain: read Chain, is_last_child: Bool, is_match: Bool }
 
@@ -91,6 +100,11 @@ fn Descent.descend<E>(
 }
 
 fn Descent.each_step<E>(self, chain: Chain, key: Generators, visit: fn(Step) fails E) {
+  if @target is some(target)
+      and not target.may_be_in(chain.last, @limits.max_growth(chain.depth(), chain.index)) {
+    return
+  }
+
   max_index = @limits.max_step_index(chain.depth(), chain.index)
   maximal.each_step(chain.last, key, @catalog, max_index, none, visit)
 }

@@ -52,6 +52,13 @@ data Element {
 
 const types = Map.of(GroupType.all, row => (fingerprint_of_row(row), row))
 
+// The order of each type's point group.
+const orders = Map.of_pairs(types.map((fingerprint, row) => (row, fingerprint.marks.size)))
+
+pub fn order_of(group_type: GroupType) -> Int {
+  orders.get(group_type) else panic("each type has a fingerprint")
+}
+
 fn fingerprint_of_row(row: GroupType) -> Fingerprint {
   {
     group = Closure.of(notation.parse(row.generators).generators)
