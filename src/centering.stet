@@ -6,15 +6,27 @@ import ./exact { Matrix, Vector }
 import ./lattice { Lattice }
 
 // The translations inside a cell other than zero, in sixths of its edges.
-table Centering | sixths: List<Vector> {
-  primitive     | []
-  a_face        | [[0, 3, 3]]
-  b_face        | [[3, 0, 3]]
-  c_face        | [[3, 3, 0]]
-  body          | [[3, 3, 3]]
-  all_faces     | [[0, 3, 3], [3, 0, 3], [3, 3, 0]]
-  r_obverse     | [[4, 2, 2], [2, 4, 4]]
-  r_reverse     | [[2, 4, 2], [4, 2, 4]]
+pub table Centering | sixths: List<Vector> {
+  primitive         | []
+  a_face            | [[0, 3, 3]]
+  b_face            | [[3, 0, 3]]
+  c_face            | [[3, 3, 0]]
+  body              | [[3, 3, 3]]
+  all_faces         | [[0, 3, 3], [3, 0, 3], [3, 3, 0]]
+  r_obverse         | [[4, 2, 2], [2, 4, 4]]
+  r_reverse         | [[2, 4, 2], [4, 2, 4]]
+}
+
+// Takes a small letter. R is obverse.
+pub table centering_named(letter: Str) -> Centering? {
+  "p"  => :primitive
+  "a"  => :a_face
+  "b"  => :b_face
+  "c"  => :c_face
+  "i"  => :body
+  "f"  => :all_faces
+  "r"  => :r_obverse
+  else => none
 }
 
 // Returns whether the lattice has no translations inside the cell, or just a standard centering's.

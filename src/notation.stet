@@ -1,5 +1,6 @@
 // Reads and writes the notation of the International Tables, such as "-y,x-y,z+1/3".
 import scan
+import ./centering { Centering }
 import ./closure { Generators }
 import ./exact { Matrix, Vector }
 import ./lattice { Lattice }
@@ -13,6 +14,8 @@ pub data Input { generators: Generators, cell: Matrix, denominator: Int }
 // Three vectors that have a volume. They're the rows, over their least common denominator.
 pub type Cell { edges: Matrix, denominator: Int }
 
+pub type CenteredCell { centering: Centering, cell: Cell }
+
 const unit_cell = Cell { edges: exact.identity, denominator: 1 }
 
 pub table Mistake | message: Str {
@@ -24,6 +27,7 @@ pub table Mistake | message: Str {
   not_a_basis     | "expected three vectors, as in 2a,a+b,c"
   bad_edge_term   | "expected terms that end in a, b or c, such as a, -2b or +1/2c"
   no_volume       | "the three vectors lie in one plane, so the cell has no volume"
+  bad_centering   | "expected P, A, B, C, I, F or R before the colon"
 }
 
 pub data BadGenerator { line: Int, text: Text, mistake: Mistake }
@@ -131,6 +135,32 @@ pub fn parse_cell(text: Str) -> Cell {
   edges = [edge_over(a, denominator), edge_over(b, denominator), edge_over(c, denominator)]
   if exact.wide_determinant(edges).is_zero() { fail BadCell { mistake: :no_volume } }
   Cell { edges, denominator }
+}
+
+// Reads a cell that may have a centering's letter and a colon first, as in "I:a-b,a+b,2c".
+pub fn parse_centered_cell(text: Str) -> CenteredCell {
+  (letter, some(vectors)) = text.cut(':')
+    else return CenteredCell { centering: :primitive, cell: parse_cell(text) }
+
+  named = centering.centering_named(letter.trim().lower_ascii())
+    else fail BadCell { mistake: :bad_centering }
+  CenteredCell { centering: named, cell: parse_cell(vectors) }
+}
+
+// Returns the lattice of the cell's edges and its centering, counted over this denominator. Returns
+// none if some translation of it isn't a whole number of those parts.
+pub fn CenteredCell.lattice_over(self, denominator: Int) -> Lattice? {
+  if denominator % @cell.denominator != 0 { return none }
+
+  edges = exact.scale_rows(denominator / @cell.denominator, @cell.edges)
+  var lattice = Lattice.with_basis(edges)
+  for sixths in @centering.sixths {
+    [x, y, z] = exact.apply(exact.transpose(edges), sixths)
+    if x % 6 != 0 or y % 6 != 0 or z % 6 != 0 { return none }
+    lattice = lattice.including([x / 6, y / 6, z / 6])
+  }
+
+  lattice
 }
 
 fn parse_edges(text: Str) -> [Edge; 3] {
