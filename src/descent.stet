@@ -14,8 +14,13 @@ pub const usual_step_index = 4
 
 pub type Positive = Int where it >= 1
 
-// `index` limits a chain's total index. Without it, each step is limited to `usual_step_index`.
-pub type Limits = depth(Positive) | index(Positive) | both(depth: Positive, index: Positive)
+// `index` limits a chain's total index. With `depth` alone, each step is limited to
+// `usual_step_index`. An unlimited descent only ends if its target has a lattice.
+pub type Limits =
+  | depth(Positive)
+  | index(Positive)
+  | both(depth: Positive, index: Positive)
+  | unlimited
 
 // Whether a chain of this depth and total index, whose last step has `step_index`, is wanted.
 spec fn Limits.allows(self, chain_depth: Int, chain_index: Int, step_index: Int) -> Bool {
@@ -23,6 +28,7 @@ spec fn Limits.allows(self, chain_depth: Int, chain_index: Int, step_index: Int)
     :depth(depth) => chain_depth <= depth and step_index <= 4
     :index(index) => chain_index <= index
     :both(depth, index) => chain_depth <= depth and chain_index <= index
+    :unlimited => step_index <= Int.max_value()
   }
 }
 
@@ -38,6 +44,7 @@ pub fn Limits.max_step_index(self, chain_depth: Int, chain_index: Int) -> Int {
     :depth(depth) | :both(depth, _) if chain_depth >= depth => 1
     :depth(_) => usual_step_index
     :index(index) | :both(_, index) => index / chain_index
+    :unlimited => Int.max_value()
   }
 }
 
@@ -47,6 +54,7 @@ pub fn Limits.max_growth(self, chain_depth: Int, chain_index: Int) -> Int? {
   match self {
     :depth(depth) => usual_step_index.checked_pow(depth - chain_depth)
     :index(_) | :both(_, _) => @max_step_index(chain_depth, chain_index)
+    :unlimited => none
   }
 }
 
@@ -106,7 +114,7 @@ fn Descent.each_step<E>(self, chain: Chain, key: Generators, visit: fn(Step) fai
   }
 
   max_index = @limits.max_step_index(chain.depth(), chain.index)
-  maximal.each_step(chain.last, key, @catalog, max_index, none, visit)
+  maximal.each_step(chain.last, key, @catalog, max_index, @target?.lattice, visit)
 }
 
 fn Descent.is_match(self, group: Closure, key: Generators) -> Bool {

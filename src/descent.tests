@@ -100,7 +100,7 @@ test "the search doesn't go below a group that's too far from the target" {
   top = Frozen.of(Example.pm_3m.closure())
   (group_type, limits) = each((GroupType.p1, Limits.index(47)), (GroupType.p1, Limits.depth(2)))
   var cache = Cache.new(1 << 16)
-  Descent.new(top, limits, Target { group_type })
+  Descent.new(top, limits, Target { group_type, lattice: none })
     .walk(edit cache, Chain.starting_at(top), top.key(), _ => panic("nothing matches"))
   expect cache.computed == 0
 }
@@ -108,7 +108,7 @@ test "the search doesn't go below a group that's too far from the target" {
 test "nor below one whose point group is too small" {
   top = Frozen.of(Example.p41.closure())
   var cache = Cache.new(1 << 16)
-  Descent.new(top, :depth(100), Target { group_type: :p3 })
+  Descent.new(top, :depth(100), Target { group_type: :p3, lattice: none })
     .walk(edit cache, Chain.starting_at(top), top.key(), _ => panic("nothing matches"))
   expect cache.computed == 0
 }

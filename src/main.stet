@@ -1,4 +1,5 @@
-// subgroups [--cell BASIS] [--depth N] [--index N] [--to TYPE] [--memory SIZE] [--stats] [FILE]
+// subgroups [--cell BASIS] [--depth N] [--index N] [--to TYPE] [--to-cell BASIS] [--memory SIZE]
+//   [--stats] [FILE]
 import cli
 import io
 import settings
@@ -10,11 +11,12 @@ import ./descent { Limits, Positive }
 import ./exact
 import ./group_type { GroupType }
 import ./notation
-import ./target { Target }
+import ./target { Request }
 import ./tree
 
 // Prints a tree of a space group's maximal subgroups. It reads the group's generators, such as
-// -y,x,z+1/2, from FILE or standard input. With neither --depth nor --index, the depth is 1.
+// -y,x,z+1/2, from FILE or standard input. With neither --depth nor --index, the depth is 1,
+// unless --to-cell is given, which searches every depth.
 data Options {
   file: cli.File?,
   // imply the translations by three vectors, such as 2a,a+b,c (a,b,c by default)
@@ -22,10 +24,14 @@ data Options {
   depth: Positive?,  // stop after N steps; without --index, take only steps of index 4 or less
   index: Positive?,  // stop at a total index of N
   to: TypeName?,     // show only the chains to a type, such as Pnma or 62
+  // show only the chains to the lattice of three vectors, which may be centered, as in I:a-b,a+b,2c
+  to_cell: cli.AnyText?,
   // keep at most SIZE of closures, such as 512K or 2G
   memory: MemoryLimit = MemoryLimit { bytes: 64 * mebibyte },
   stats: Bool,  // say on standard error how well the closures were reused
-} where to is none or depth is not none or index is not none, "--to needs --depth or --index"
+}
+  where to is none or to_cell is not none or depth is not none or index is not none,
+    "--to needs --depth, --index or --to-cell"
 
 Options is cli.Cli {
   file as "FILE",
@@ -33,6 +39,7 @@ Options is cli.Cli {
   depth as "-d --depth",
   index as "-i --index",
   to as "--to TYPE",
+  to_cell as "--to-cell BASIS",
   memory as "-m --memory SIZE"
 }
 
@@ -71,8 +78,21 @@ fn Options.limits(self) -> Limits {
   match (@depth, @index) {
     (some(depth), some(index)) => :both(depth, index)
     (none, some(index)) => :index(index)
+    (none, none) if @to_cell is not none => :unlimited
     (depth, none) => :depth(depth else 1)
   }
+}
+
+data BadTargetCell { mistake: notation.Mistake }
+
+fn Options.request(self) -> Request {
+  group_type = @to?.group_type
+  text = @to_cell else return Request { group_type }
+  cell = notation.parse_centered_cell(text.text()) catch notation.BadCell(bad) {
+    fail BadTargetCell { mistake: bad.mistake }
+  }
+
+  Request { group_type, cell }
 }
 
 fn read_generators(file: cli.File?, cell: notation.Cell) -> notation.Input {
@@ -82,11 +102,12 @@ fn read_generators(file: cli.File?, cell: notation.Cell) -> notation.Input {
 fn run(options: Options) {
   claim if succeeds { tree.draw never failed }
 
-  input = read_generators(options.file, notation.parse_cell(options.cell.text()))
-  target = options.to.map(name => Target { group_type: name.group_type })
+  cell = notation.parse_cell(options.cell.text())
+  request = options.request()
+  input = read_generators(options.file, cell)
   var cache = Cache.new(options.memory.bytes)
   io.with_stdout(
-    add => tree.draw(input, options.limits(), target, edit cache, warn, line => add("{line}\n"))
+    add => tree.draw(input, options.limits(), request, edit cache, warn, line => add("{line}\n"))
   )
   if options.stats {
     io.print_error(
@@ -115,6 +136,9 @@ fn main() -> u8 {
   run(options) catch failure {
     return match failure {
       notation.BadCell(bad) => report_error(2, "--cell: {bad.mistake.message}")
+      BadTargetCell(bad) => report_error(2, "--to-cell: {bad.mistake.message}")
+      target.CellOutsideGroup(_) =>
+        report_error(2, "--to-cell: it has a translation that the first group lacks")
       notation.BadGenerator(bad) =>
         report_error(1, "line {bad.line}: {bad.text}: {bad.mistake.message}")
       notation.NoGenerators(_) => report_error(1, "there are no generators; for P1, write x,y,z")

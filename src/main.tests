@@ -379,7 +379,190 @@ test "a type that isn't one of the 230 is a bad option, and so is a type with no
     }
 
     expect run_command("--to Pnma", input: input)
-      == refusal(2, "--to needs --depth or --index (see --help)")
+      == refusal(2, "--to needs --depth, --index or --to-cell (see --help)")
+  })
+}
+
+test "perovskite has 40 chains to the Pnma of one supercell" with scenarios {
+  with_tool(() => {
+    tree = """
+      Maximal subgroups to any depth, on chains to type Pnma (62) and cell 2a,2b,a+c
+      class m-3m   type Pm-3m (221)  cell a,b,c  generators -y,x,z; -z,y,x; -x,-y,-z
+      └─ t index 3  total 3  class 4/mmm  type P4/mmm (123)  basis a,b,c  cell a,b,c  generators -z,y,x; -x,-y,z; -x,-y,-z
+         ├─ t index 2  total 6  class mmm    type Cmmm (65)  basis a,b,c  cell a,b,c  generators -x,y,-z; -z,-y,-x; -x,-y,-z
+         │  ├─ k index 2  total 12  class mmm    type Cmcm (63)  basis a,2b,c  cell a,2b,c  generators -x,y+1,-z; -z,-y,-x; -x,-y,-z
+         │  │  ├─ k index 2  total 24  class mmm    type Pnma (62)  basis 2a,b,a+c  cell 2a,2b,a+c  generators -x,y+1,-z; -z+1,-y,-x; -x,-y,-z  # match
+         │  │  └─ k index 2  total 24  class mmm    type Pnma (62)  basis 2a,b,a+c  cell 2a,2b,a+c  generators -x,y+1,-z; -z+1,-y,-x; -x+1,-y,-z  # match
+         │  ├─ k index 2  total 12  class mmm    type Cmcm (63)  basis a,2b,c  cell a,2b,c  generators -x,y+1,-z; -z,-y,-x; -x,-y+1,-z
+         │  │  ├─ k index 2  total 24  class mmm    type Pnma (62)  basis 2a,b,a+c  cell 2a,2b,a+c  generators -x,y+1,-z; -z+1,-y,-x; -x,-y+1,-z  # match
+         │  │  └─ k index 2  total 24  class mmm    type Pnma (62)  basis 2a,b,a+c  cell 2a,2b,a+c  generators -x,y+1,-z; -z+1,-y,-x; -x+1,-y+1,-z  # match
+         │  ├─ k index 2  total 12  class mmm    type Cmcm (63)  basis a,2b,c  cell a,2b,c  generators -x,y+1,-z; -z,-y+1,-x; -x,-y,-z
+         │  │  ├─ k index 2  total 24  class mmm    type Pnma (62)  basis 2a,b,a+c  cell 2a,2b,a+c  generators -x,y+1,-z; -z+1,-y+1,-x; -x,-y,-z  # match
+         │  │  └─ k index 2  total 24  class mmm    type Pnma (62)  basis 2a,b,a+c  cell 2a,2b,a+c  generators -x,y+1,-z; -z+1,-y+1,-x; -x+1,-y,-z  # match
+         │  ├─ k index 2  total 12  class mmm    type Cmcm (63)  basis a,2b,c  cell a,2b,c  generators -x,y+1,-z; -z,-y+1,-x; -x,-y+1,-z
+         │  │  ├─ k index 2  total 24  class mmm    type Pnma (62)  basis 2a,b,a+c  cell 2a,2b,a+c  generators -x,y+1,-z; -z+1,-y+1,-x; -x,-y+1,-z  # match
+         │  │  └─ k index 2  total 24  class mmm    type Pnma (62)  basis 2a,b,a+c  cell 2a,2b,a+c  generators -x,y+1,-z; -z+1,-y+1,-x; -x+1,-y+1,-z  # match
+         │  ├─ k index 2  total 12  class mmm    type Imma (74)  basis 2a,a+b,a+c  cell 2a,a+b,a+c  generators -x+1,y,-z; -z,-y,-x; -x,-y,-z
+         │  │  ├─ k index 2  total 24  class mmm    type Pnma (62)  basis a,-a+2b,c  cell 2a,2b,a+c  generators -x,y+1,-z; -z+1,-y+1,-x; -x,-y,-z  # match
+         │  │  └─ k index 2  total 24  class mmm    type Pnma (62)  basis a,-a+2b,c  cell 2a,2b,a+c  generators -x,y+1,-z; -z+1,-y+1,-x; -x+1,-y+1,-z  # match
+         │  ├─ k index 2  total 12  class mmm    type Imma (74)  basis 2a,a+b,a+c  cell 2a,a+b,a+c  generators -x+1,y,-z; -z,-y,-x; -x+1,-y,-z
+         │  │  ├─ k index 2  total 24  class mmm    type Pnma (62)  basis a,-a+2b,c  cell 2a,2b,a+c  generators -x,y+1,-z; -z+1,-y+1,-x; -x+1,-y,-z  # match
+         │  │  └─ k index 2  total 24  class mmm    type Pnma (62)  basis a,-a+2b,c  cell 2a,2b,a+c  generators -x,y+1,-z; -z+1,-y+1,-x; -x,-y+1,-z  # match
+         │  ├─ k index 2  total 12  class mmm    type Imma (74)  basis 2a,a+b,a+c  cell 2a,a+b,a+c  generators -x+1,y,-z; -z+1,-y,-x; -x,-y,-z
+         │  │  ├─ k index 2  total 24  class mmm    type Pnma (62)  basis a,-a+2b,c  cell 2a,2b,a+c  generators -x,y+1,-z; -z+1,-y,-x; -x,-y,-z  # match
+         │  │  └─ k index 2  total 24  class mmm    type Pnma (62)  basis a,-a+2b,c  cell 2a,2b,a+c  generators -x,y+1,-z; -z+1,-y,-x; -x+1,-y+1,-z  # match
+         │  ├─ k index 2  total 12  class mmm    type Imma (74)  basis 2a,a+b,a+c  cell 2a,a+b,a+c  generators -x+1,y,-z; -z+1,-y,-x; -x+1,-y,-z
+         │  │  ├─ k index 2  total 24  class mmm    type Pnma (62)  basis a,-a+2b,c  cell 2a,2b,a+c  generators -x,y+1,-z; -z+1,-y,-x; -x+1,-y,-z  # match
+         │  │  └─ k index 2  total 24  class mmm    type Pnma (62)  basis a,-a+2b,c  cell 2a,2b,a+c  generators -x,y+1,-z; -z+1,-y,-x; -x,-y+1,-z  # match
+         │  ├─ k index 2  total 12  class mmm    type Pbam (55)  basis 2a,b,a+c  cell 2a,b,a+c  generators -x,y,-z; -z+1,-y,-x; -x,-y,-z
+         │  │  ├─ k index 2  total 24  class mmm    type Pnma (62)  basis a,2b,c  cell 2a,2b,a+c  generators -x,y+1,-z; -z+1,-y,-x; -x,-y,-z  # match
+         │  │  ├─ k index 2  total 24  class mmm    type Pnma (62)  basis a,2b,c  cell 2a,2b,a+c  generators -x,y+1,-z; -z+1,-y,-x; -x,-y+1,-z  # match
+         │  │  ├─ k index 2  total 24  class mmm    type Pnma (62)  basis a,2b,c  cell 2a,2b,a+c  generators -x,y+1,-z; -z+1,-y+1,-x; -x,-y,-z  # match
+         │  │  └─ k index 2  total 24  class mmm    type Pnma (62)  basis a,2b,c  cell 2a,2b,a+c  generators -x,y+1,-z; -z+1,-y+1,-x; -x,-y+1,-z  # match
+         │  └─ k index 2  total 12  class mmm    type Pmmn (59)  basis 2a,b,a+c  cell 2a,b,a+c  generators -x,y,-z; -z+1,-y,-x; -x+1,-y,-z
+         │     ├─ k index 2  total 24  class mmm    type Pnma (62)  basis a,2b,c  cell 2a,2b,a+c  generators -x,y+1,-z; -z+1,-y,-x; -x+1,-y,-z  # match
+         │     ├─ k index 2  total 24  class mmm    type Pnma (62)  basis a,2b,c  cell 2a,2b,a+c  generators -x,y+1,-z; -z+1,-y,-x; -x+1,-y+1,-z  # match
+         │     ├─ k index 2  total 24  class mmm    type Pnma (62)  basis a,2b,c  cell 2a,2b,a+c  generators -x,y+1,-z; -z+1,-y+1,-x; -x+1,-y,-z  # match
+         │     └─ k index 2  total 24  class mmm    type Pnma (62)  basis a,2b,c  cell 2a,2b,a+c  generators -x,y+1,-z; -z+1,-y+1,-x; -x+1,-y+1,-z  # match
+         ├─ k index 2  total 6  class 4/mmm  type P4/mbm (127)  basis 2a,b,a+c  cell 2a,b,a+c  generators -z,y,x; -x+1,-y,z; -x,-y,-z
+         │  └─ t index 2  total 12  class mmm    type Pbam (55)  basis a,b,c  cell 2a,b,a+c  generators -x,y,-z; -z+1,-y,-x; -x,-y,-z
+         │     ├─ k index 2  total 24  class mmm    type Pnma (62)  basis a,2b,c  cell 2a,2b,a+c  generators -x,y+1,-z; -z+1,-y,-x; -x,-y,-z  # match
+         │     ├─ k index 2  total 24  class mmm    type Pnma (62)  basis a,2b,c  cell 2a,2b,a+c  generators -x,y+1,-z; -z+1,-y,-x; -x,-y+1,-z  # match
+         │     ├─ k index 2  total 24  class mmm    type Pnma (62)  basis a,2b,c  cell 2a,2b,a+c  generators -x,y+1,-z; -z+1,-y+1,-x; -x,-y,-z  # match
+         │     └─ k index 2  total 24  class mmm    type Pnma (62)  basis a,2b,c  cell 2a,2b,a+c  generators -x,y+1,-z; -z+1,-y+1,-x; -x,-y+1,-z  # match
+         ├─ k index 2  total 6  class 4/mmm  type P4/nmm (129)  basis 2a,b,a+c  cell 2a,b,a+c  generators -z,y,x; -x+1,-y,z; -x+1,-y,-z
+         │  └─ t index 2  total 12  class mmm    type Pmmn (59)  basis a,b,c  cell 2a,b,a+c  generators -x,y,-z; -z+1,-y,-x; -x+1,-y,-z
+         │     ├─ k index 2  total 24  class mmm    type Pnma (62)  basis a,2b,c  cell 2a,2b,a+c  generators -x,y+1,-z; -z+1,-y,-x; -x+1,-y,-z  # match
+         │     ├─ k index 2  total 24  class mmm    type Pnma (62)  basis a,2b,c  cell 2a,2b,a+c  generators -x,y+1,-z; -z+1,-y,-x; -x+1,-y+1,-z  # match
+         │     ├─ k index 2  total 24  class mmm    type Pnma (62)  basis a,2b,c  cell 2a,2b,a+c  generators -x,y+1,-z; -z+1,-y+1,-x; -x+1,-y,-z  # match
+         │     └─ k index 2  total 24  class mmm    type Pnma (62)  basis a,2b,c  cell 2a,2b,a+c  generators -x,y+1,-z; -z+1,-y+1,-x; -x+1,-y+1,-z  # match
+         ├─ k index 2  total 6  class 4/mmm  type P4/mbm (127)  basis 2a,b,a+c  cell 2a,b,a+c  generators -z+1,y,x; -x,-y,z; -x,-y,-z
+         │  └─ t index 2  total 12  class mmm    type Pbam (55)  basis a,b,c  cell 2a,b,a+c  generators -x,y,-z; -z+1,-y,-x; -x,-y,-z
+         │     ├─ k index 2  total 24  class mmm    type Pnma (62)  basis a,2b,c  cell 2a,2b,a+c  generators -x,y+1,-z; -z+1,-y,-x; -x,-y,-z  # match
+         │     ├─ k index 2  total 24  class mmm    type Pnma (62)  basis a,2b,c  cell 2a,2b,a+c  generators -x,y+1,-z; -z+1,-y,-x; -x,-y+1,-z  # match
+         │     ├─ k index 2  total 24  class mmm    type Pnma (62)  basis a,2b,c  cell 2a,2b,a+c  generators -x,y+1,-z; -z+1,-y+1,-x; -x,-y,-z  # match
+         │     └─ k index 2  total 24  class mmm    type Pnma (62)  basis a,2b,c  cell 2a,2b,a+c  generators -x,y+1,-z; -z+1,-y+1,-x; -x,-y+1,-z  # match
+         └─ k index 2  total 6  class 4/mmm  type P4/nmm (129)  basis 2a,b,a+c  cell 2a,b,a+c  generators -z+1,y,x; -x,-y,z; -x+1,-y,-z
+            └─ t index 2  total 12  class mmm    type Pmmn (59)  basis a,b,c  cell 2a,b,a+c  generators -x,y,-z; -z+1,-y,-x; -x+1,-y,-z
+               ├─ k index 2  total 24  class mmm    type Pnma (62)  basis a,2b,c  cell 2a,2b,a+c  generators -x,y+1,-z; -z+1,-y,-x; -x+1,-y,-z  # match
+               ├─ k index 2  total 24  class mmm    type Pnma (62)  basis a,2b,c  cell 2a,2b,a+c  generators -x,y+1,-z; -z+1,-y,-x; -x+1,-y+1,-z  # match
+               ├─ k index 2  total 24  class mmm    type Pnma (62)  basis a,2b,c  cell 2a,2b,a+c  generators -x,y+1,-z; -z+1,-y+1,-x; -x+1,-y,-z  # match
+               └─ k index 2  total 24  class mmm    type Pnma (62)  basis a,2b,c  cell 2a,2b,a+c  generators -x,y+1,-z; -z+1,-y+1,-x; -x+1,-y+1,-z  # match
+      Chains found: 40
+
+      """
+    expect run_command("--to Pnma --to-cell a+c,2b,-a+c", input: "-y,x,z; z,x,y; -x,-y,-z\n")
+      == CommandResult { stdout: tree }
+  })
+}
+
+test "a target's cell may be centered" with scenarios {
+  with_tool(() => {
+    tree = """
+      Maximal subgroups to depth 2, by steps of index 4 or less, on chains to type I4/mcm (140) and cell 2a,a+b,a+c
+      class m-3m   type Pm-3m (221)  cell a,b,c  generators -y,x,z; -z,y,x; -x,-y,-z
+      ├─ t index 3  total 3  class 4/mmm  type P4/mmm (123)  basis a,b,c  cell a,b,c  generators -y,x,z; -x,y,-z; -x,-y,-z
+      │  ├─ k index 2  total 6  class 4/mmm  type I4/mcm (140)  basis 2a,a+b,a+c  cell 2a,a+b,a+c  generators -y,x,z; -x,y,-z; -x+1,-y,-z  # match
+      │  ├─ k index 2  total 6  class 4/mmm  type I4/mcm (140)  basis 2a,a+b,a+c  cell 2a,a+b,a+c  generators -y,x,z; -x+1,y,-z; -x,-y,-z  # match
+      │  ├─ k index 2  total 6  class 4/mmm  type I4/mcm (140)  basis 2a,a+b,a+c  cell 2a,a+b,a+c  generators -y+1,x,z; -x,y,-z; -x,-y,-z  # match
+      │  └─ k index 2  total 6  class 4/mmm  type I4/mcm (140)  basis 2a,a+b,a+c  cell 2a,a+b,a+c  generators -y+1,x,z; -x+1,y,-z; -x+1,-y,-z  # match
+      ├─ t index 3  total 3  class 4/mmm  type P4/mmm (123)  basis a,b,c  cell a,b,c  generators -z,y,x; -x,-y,z; -x,-y,-z
+      │  ├─ k index 2  total 6  class 4/mmm  type I4/mcm (140)  basis 2a,a+b,a+c  cell 2a,a+b,a+c  generators -z,y,x; -x,-y,z; -x+1,-y,-z  # match
+      │  ├─ k index 2  total 6  class 4/mmm  type I4/mcm (140)  basis 2a,a+b,a+c  cell 2a,a+b,a+c  generators -z,y,x; -x+1,-y,z; -x,-y,-z  # match
+      │  ├─ k index 2  total 6  class 4/mmm  type I4/mcm (140)  basis 2a,a+b,a+c  cell 2a,a+b,a+c  generators -z+1,y,x; -x,-y,z; -x,-y,-z  # match
+      │  └─ k index 2  total 6  class 4/mmm  type I4/mcm (140)  basis 2a,a+b,a+c  cell 2a,a+b,a+c  generators -z+1,y,x; -x+1,-y,z; -x+1,-y,-z  # match
+      ├─ t index 3  total 3  class 4/mmm  type P4/mmm (123)  basis a,b,c  cell a,b,c  generators x,-z,y; -x,-y,z; -x,-y,-z
+      │  ├─ k index 2  total 6  class 4/mmm  type I4/mcm (140)  basis 2a,a+b,a+c  cell 2a,a+b,a+c  generators x,-z,y; -x,-y,z; -x+1,-y,-z  # match
+      │  ├─ k index 2  total 6  class 4/mmm  type I4/mcm (140)  basis 2a,a+b,a+c  cell 2a,a+b,a+c  generators x,-z,y; -x+1,-y,z; -x,-y,-z  # match
+      │  ├─ k index 2  total 6  class 4/mmm  type I4/mcm (140)  basis 2a,a+b,a+c  cell 2a,a+b,a+c  generators x+1,-z,y; -x,-y,z; -x,-y,-z  # match
+      │  └─ k index 2  total 6  class 4/mmm  type I4/mcm (140)  basis 2a,a+b,a+c  cell 2a,a+b,a+c  generators x+1,-z,y; -x+1,-y,z; -x+1,-y,-z  # match
+      ├─ k index 2  total 2  class m-3m   type Fm-3c (226)  basis 2a,a+b,a+c  cell 2a,a+b,a+c  generators -y,x,z; -z,y,x; -x+1,-y,-z
+      │  ├─ t index 3  total 6  class 4/mmm  type I4/mcm (140)  basis a,b,c  cell 2a,a+b,a+c  generators -y,x,z; -x,y,-z; -x+1,-y,-z  # match
+      │  ├─ t index 3  total 6  class 4/mmm  type I4/mcm (140)  basis a,b,c  cell 2a,a+b,a+c  generators -z,y,x; -x,-y,z; -x+1,-y,-z  # match
+      │  └─ t index 3  total 6  class 4/mmm  type I4/mcm (140)  basis a,b,c  cell 2a,a+b,a+c  generators x,-z,y; -x,-y,z; -x+1,-y,-z  # match
+      └─ k index 2  total 2  class m-3m   type Fm-3c (226)  basis 2a,a+b,a+c  cell 2a,a+b,a+c  generators -y+1,x,z; -z+1,y,x; -x,-y,-z
+         ├─ t index 3  total 6  class 4/mmm  type I4/mcm (140)  basis a,b,c  cell 2a,a+b,a+c  generators -y+1,x,z; -x,y,-z; -x,-y,-z  # match
+         ├─ t index 3  total 6  class 4/mmm  type I4/mcm (140)  basis a,b,c  cell 2a,a+b,a+c  generators -z+1,y,x; -x,-y,z; -x,-y,-z  # match
+         └─ t index 3  total 6  class 4/mmm  type I4/mcm (140)  basis a,b,c  cell 2a,a+b,a+c  generators x+1,-z,y; -x,-y,z; -x,-y,-z  # match
+      Chains found: 18
+
+      """
+    expect run_command(
+      "--to 140 --to-cell I:a-b,a+b,2c -d 2 -m 0",
+      input: "-y,x,z; z,x,y; -x,-y,-z\n",
+    ) == CommandResult { stdout: tree }
+  })
+}
+
+test "a cell alone searches every depth and index, whatever its basis" with scenarios {
+  with_tool(() => {
+    tree = """
+      Maximal subgroups to any depth, on chains to cell a,b,5c
+      class 4      type P4_1 (76)  cell a,b,c  generators -y,x,z+1/4
+      ├─ t index 2  total 2  class 2      type P2_1 (4)  basis a,b,c  cell a,b,c  generators -x,-y,z+1/2
+      │  ├─ t index 2  total 4  class 1      type P1 (1)  basis a,b,c  cell a,b,c  generators x,y,z
+      │  │  └─ k index 5  total 20  class 1      type P1 (1)  basis a,b,5c  cell a,b,5c  generators x,y,z  # match
+      │  └─ k index 5  total 10  class 2      type P2_1 (4)  basis a,b,5c  cell a,b,5c  generators -x,-y,z+5/2  # match
+      │     └─ t index 2  total 20  class 1      type P1 (1)  basis a,b,c  cell a,b,5c  generators x,y,z  # match
+      └─ k index 5  total 5  class 4      type P4_1 (76)  basis a,b,5c  cell a,b,5c  generators -y,x,z+5/4  # match
+         └─ t index 2  total 10  class 2      type P2_1 (4)  basis a,b,c  cell a,b,5c  generators -x,-y,z+5/2  # match
+            └─ t index 2  total 20  class 1      type P1 (1)  basis a,b,c  cell a,b,5c  generators x,y,z  # match
+      Chains found: 6
+
+      """
+    expect run_command("--to-cell b,a,a+5c", input: "-y,x,z+1/4\n")
+      == CommandResult { stdout: tree }
+  })
+}
+
+test "a target's cell is refused as --cell is, whatever the generators are" with scenarios {
+  with_tool(() => {
+    input = each("-x,-y,-z\n", "nonsense")
+    for cell in ["a,b,a+b", "a,b,c+1/2", "a,b", "a,b,0.5c", "a,b,1/0c"] {
+      message = run_command("--cell {cell}").stderr.replace("--cell", "--to-cell")
+      expect run_command("--to-cell {each("", "I:")}{cell}", input: input)
+        == CommandResult { exit_code: 2, stderr: message }
+    }
+
+    expect run_command("--to-cell H:a,b,c", input: input)
+      == refusal(2, "--to-cell: expected P, A, B, C, I, F or R before the colon")
+  })
+}
+
+test "so is one that has a translation that the first group lacks" with scenarios {
+  with_tool(() => {
+    options = each(
+      "--to-cell a,b,1/3c",
+      "--to-cell a,b,1/2c",
+      "--to-cell I:a,b,c",
+      "--cell a,b,3c --to-cell 3a,3b,c",
+    )
+    expect run_command(options, input: "-y,x,z+9/4")
+      == refusal(2, "--to-cell: it has a translation that the first group lacks")
+  })
+}
+
+test "a target's cell is in the input's axes, and may be the first group's own" with scenarios {
+  with_tool(() => {
+    tree = """
+      Maximal subgroups to any depth, on chains to cell a,1/2a+3/2b,c
+      class 2      type C2 (5)  cell a,1/2a+3/2b,c  generators -x,y,-z
+      └─ t index 2  total 2  class 1      type P1 (1)  basis a,b,c  cell a,1/2a+3/2b,c  generators x,y,z  # match
+      Chains found: 1
+
+      """
+    expect run_command("--cell a,1/2a+3/2b,c --to-cell c:-a,3b,c", input: "-x,y,-z")
+      == CommandResult { stdout: tree }
+  })
+}
+
+test "a cell that's beyond the limits has no chains, however large it is" with scenarios {
+  with_tool(() => {
+    edge = 1 << 40
+    result =
+      run_command("p41.txt {each("-d 30", "-i 1000000000")} --to-cell {edge}a,{edge}b,{edge}c")
+    expect result.exit_code == 0
+    expect result.stdout.lines()[2..] == ["Chains found: 0"]
   })
 }
 

@@ -2,21 +2,50 @@
 import ./closure { Closure, Generators }
 import ./fingerprint
 import ./group_type { GroupType }
+import ./lattice { Lattice }
+import ./notation { CenteredCell }
 
-pub data Target { group_type: GroupType }
+// What the user asked for, which may be nothing.
+pub data Request { group_type: GroupType? = none, cell: CenteredCell? = none }
+
+// The lattice is in the run's units, and is inside the first group's.
+pub data Target { group_type: GroupType?, lattice: Lattice? }
+
+// The cell that was asked for has a translation that the first group lacks.
+pub data CellOutsideGroup {}
+
+// `top` is the first group, whose translations are counted over `denominator`.
+pub fn Request.target(self, top: Closure, denominator: Int) -> Target? {
+  if @group_type is none and @cell is none { return none }
+  cell = @cell else return Target { group_type: @group_type, lattice: none }
+
+  lattice = cell.lattice_over(denominator) else fail CellOutsideGroup {}
+  if not lattice.basis.all(vector => top.lattice.has(vector)) { fail CellOutsideGroup {} }
+  Target { group_type: @group_type, lattice }
+}
 
 // `key` is the group's canonical generators.
 pub fn Target.is_met_by(self, group: Closure, key: Generators) -> Bool {
-  fingerprint.type_of(group, key) == @group_type
+  (@lattice is none or @lattice == group.lattice)
+    and (@group_type is none or @group_type == fingerprint.type_of(group, key))
 }
 
 // Returns false only if no subgroup of the group is a match, among those whose index in it is at
-// most `max_index`, if there is one.
+// most `max_index`, if there is one. The group has to have all of the target's lattice.
 pub fn Target.may_be_in(self, group: Closure, max_index: Int?) -> Bool {
   // By Lagrange's theorem, a subgroup's point group has an order that divides the group's.
-  order = fingerprint.order_of(@group_type)
+  order = if @group_type is some(wanted) { fingerprint.order_of(wanted) } else { group.order() }
   if group.order() % order != 0 { return false }
 
+  // A match's index is the point-group ratio times the enlargement, whose factors are along the
+  // bases' diagonals. Dividing by them can't overflow.
   limit = max_index else return true
-  group.order() / order <= limit
+  var left = limit / (group.order() / order)
+  if @lattice is some(lattice) {
+    for axis in 0..3 {
+      left /= lattice.basis[axis][axis] / group.lattice.basis[axis][axis]
+    }
+  }
+
+  left >= 1
 }

@@ -7,23 +7,27 @@ import ./descent { Descent, Limits, Node }
 import ./fingerprint
 import ./notation { Input }
 import ./point_group
-import ./target { Target }
+import ./target { Request, Target }
 
 // Passes each line to `print` as soon as it's known, and any warning to `warn` before them.
 pub fn draw<E>(
   input: Input,
   limits: Limits,
-  target: Target?,
+  request: Request,
   edit cache: Cache,
   warn: fn(Str),
   print: fn(Str) fails E,
 ) {
   top = Frozen.of(Closure.of(input.generators))
   key = top.key()
+  target = request.target(top, input.denominator)
   search = Descent.new(top, limits, target)
   if not centering.is_standard(top.lattice, input.cell) { warn(warning(top, input.denominator)) }
 
-  print(heading(limits) + if target is some(sought) { target_text(sought) } else { "" })
+  print(
+    heading(limits)
+      + if target is some(sought) { target_text(sought, input.denominator) } else { "" }
+  )
   print("{class_text(top)}  {type_text(top, key)}  {group_text(key, input.denominator)}")
 
   var margin = List<Text>(), matches = 0
@@ -49,10 +53,19 @@ fn heading(limits: Limits) -> Text {
     :depth(depth) => "to depth {depth}, by steps of index {descent.usual_step_index} or less"
     :index(index) => "to total index {index}"
     :both(depth, index) => "to depth {depth} and total index {index}"
+    :unlimited => "to any depth"
   }
 }
 
-fn target_text(target: Target) -> Text { ", on chains to type {target.group_type.title()}" }
+fn target_text(target: Target, denominator: Int) -> Text {
+  var parts = List<Text>()
+  if target.group_type is some(wanted) { parts.push("type {wanted.title()}") }
+  if target.lattice is some(lattice) {
+    parts.push("cell {notation.basis_text(lattice.basis, denominator)}")
+  }
+
+  ", on chains to {parts.join(" and ")}"
+}
 
 fn node_text(node: Node, denominator: Int) -> Text {
   columns: [Text; 6] = [

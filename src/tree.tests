@@ -5,7 +5,14 @@ import ./group_type { GroupType }
 // Returns how many lines are drawn, or none if the input is refused.
 fn line_count(text: Str) -> Int? {
   var cache = Cache.new(1 << 16), count = 0
-  draw(notation.parse(text), :depth(1), none, edit cache, _ => {}, _ => count += 1) catch failure {
+  draw(
+    notation.parse(text),
+    :depth(1),
+    Request {},
+    edit cache,
+    _ => {},
+    _ => count += 1,
+  ) catch failure {
     if failure is chain.Rejection(rejection) { panic("a step was rejected: {rejection.message}") }
     return none
   }
@@ -40,14 +47,14 @@ fn drawing(
   text: Str,
   cell: Str,
   limits: Limits,
-  target: Target? = none,
+  request: Request = Request {},
   max_bytes: Int = 1 << 16,
 ) -> List<Text> {
   var cache = Cache.new(max_bytes), warnings = List<Text>(), lines = List<Text>()
   draw(
     notation.parse(text, notation.parse_cell(cell)),
     limits,
-    target,
+    request,
     edit cache,
     warning => warnings.push("warning: {warning}"),
     line => lines.push(line),
@@ -120,7 +127,7 @@ test "a rejection during the walk ends the drawing" {
   expect draw(
     notation.parse("-y,x,z"),
     :depth(2),
-    none,
+    Request {},
     edit cache,
     _ => {},
     line => {
@@ -270,7 +277,48 @@ test "a type leaves just the chains to it, whatever the memory limit" (
   set_time_limit(120s)
   lines = lines_of(drawn.text(), small.limits)
   group_type = lines[Int(choice) % lines.size].group_type()
-  found = drawing(drawn.text(), "a,b,c", small.limits, Target { group_type }, max_bytes)
+  found = drawing(drawn.text(), "a,b,c", small.limits, Request { group_type }, max_bytes)
     .filter(line => not line.starts_with("warning: "))
   expect found[2..] == pruned(lines, line => line.column("type") == group_type.symbol)
+}
+
+// The cell is one line's and the type may be another's, so there may be no match.
+test "so does a cell, with or without a type" (
+  drawn: Drawn,
+  small: SmallLimits,
+  choices: [u16; 2],
+  has_type: Bool,
+  is_same_line: Bool,
+  max_bytes: u16,
+) {
+  set_time_limit(120s)
+  lines = lines_of(drawn.text(), small.limits)
+  cell = lines[Int(choices[0]) % lines.size].column("cell")
+  row = lines[Int(choices[if is_same_line { 0 } else { 1 }]) % lines.size].group_type()
+  request = Request {
+    group_type: if has_type { row } else { none },
+    cell: notation.parse_centered_cell(cell),
+  }
+
+  found = drawing(drawn.text(), "a,b,c", small.limits, request, max_bytes)
+    .filter(line => not line.starts_with("warning: "))
+  expect found[2..] == pruned(
+    lines,
+    line => line.column("cell") == cell and (not has_type or line.column("type") == row.symbol),
+  )
+}
+
+// No subgroup with the cell has a larger index than the P1 that has it.
+test "with no limits, a cell leaves the chains of every depth and index" {
+  set_time_limit(120s)
+  (text, cell, index) = each(
+    ("-y,x,z+1/4", "5a,2a+b,c", 20),
+    ("-y,x-y,z", "2a,2b,c", 12),
+    ("-x,-y,-z", "2a,b,3c", 12),
+    ("-x,y,-z; x+1/2,y+1/2,z", "a,b,2c", 8),
+    ("-x,-y,z; z,x,y", "a,b,c", 12),
+  )
+  request = Request { cell: notation.parse_centered_cell(cell) }
+  expect drawing(text, "a,b,c", :unlimited, request)[2..]
+    == pruned(lines_of(text, :index(index)), line => line.column("cell") == cell)
 }

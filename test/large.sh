@@ -46,3 +46,18 @@ cell=1099511627776a,1099511627776b,1099511627776c
 test "$(grep -c ' total [0-9]' huge)" -eq 22
 grep -q "^class m-3m   type Pm-3m (221)  cell $cell " huge
 test ! -s err
+
+# A target leaves the whole tree's 120 lines of Pnma, and 40 of them have perovskite's cell.
+"$PROGRAM" pm-3m --index 24 --to Pnma --memory 0 > to-pnma
+test "$(tail -n 1 to-pnma)" = "Chains found: 120"
+"$PROGRAM" pm-3m --to Pnma --to-cell a+c,2b,-a+c > perovskite
+sed -n 's/.*─ \(.*\)  # match$/\1/p' perovskite > found
+sed -n 's/.*─ \(.* type Pnma .* cell 2a,2b,a+c .*\)/\1/p' to-24 | cmp - found
+test "$(wc -l < found)" -eq 40
+
+# P1 has 10^18 subgroups of this index, and just one has the cell.
+echo 'x,y,z' | "$PROGRAM" --to-cell a,b,1000000007c > long
+test "$(tail -n 1 long)" = "Chains found: 1"
+
+# Chains are printed as they're found, even where there are too many to finish.
+test "$("$PROGRAM" pm-3m --to-cell 64a,64b,64c | head -n 1000 | wc -l)" -eq 1000
