@@ -3,6 +3,8 @@
 import ./cache { Cache }
 import ./chain { Chain }
 import ./closure { Closure, Generators }
+import ./exact
+import ./lattice { Lattice }
 import ./maximal
 import ./point_group { Catalog }
 import ./step { Step }
@@ -76,6 +78,8 @@ pub fn Descent.walk<E>(
   key: Generators,
   visit: fn(Node) fails E,
 ) {
+  if not @may_reach_target(chain.last.order(), key.lattice, chain.depth(), chain.index) { return }
+
   // Each step waits until the next one is found, which shows that it isn't the last.
   var waiting: Step? = none
   @each_step(chain, key, step => {
@@ -108,13 +112,14 @@ fn Descent.descend<E>(
 }
 
 fn Descent.each_step<E>(self, chain: Chain, key: Generators, visit: fn(Step) fails E) {
-  if @target is some(target)
-      and not target.may_be_in(chain.last, @limits.max_growth(chain.depth(), chain.index)) {
-    return
-  }
-
   max_index = @limits.max_step_index(chain.depth(), chain.index)
   maximal.each_step(chain.last, key, @catalog, max_index, @target?.lattice, visit)
+}
+
+// Takes a group's point-group order and lattice, and the depth and index of the chain to it.
+fn Descent.may_reach_target(self, order: Int, lattice: Lattice, depth: Int, index: Int) -> Bool {
+  target = @target else return true
+  target.may_be_in(order, lattice, @limits.max_growth(depth, index))
 }
 
 fn Descent.is_match(self, group: Closure, key: Generators) -> Bool {
@@ -127,6 +132,10 @@ data MatchFound {}
 // far as the first match, repeats some work. But holding lines back until their branches were known
 // could take any amount of memory.
 fn Descent.leads_to_match(self, edit cache: Cache, chain: Chain, step: Step) -> Bool {
+  order = chain.last.order() / step.point_ratio
+  index = exact.multiply(chain.index, step.index)
+  if not @may_reach_target(order, step.subgroup.lattice, chain.depth() + 1, index) { return false }
+
   longer = chain.extended(step, cache.closure_of(step.subgroup))
   if @is_match(longer.last, step.subgroup) { return true }
 

@@ -112,3 +112,15 @@ test "nor below one whose point group is too small" {
     .walk(edit cache, Chain.starting_at(top), top.key(), _ => panic("nothing matches"))
   expect cache.computed == 0
 }
+
+test "no closure is worked out for a subgroup that can't lead to the target" {
+  top = Frozen.of(Example.pm_3m.closure())
+  target = Target { group_type: :pm_3m, lattice: top.lattice.scaled(3) }
+  var cache = Cache.new(1 << 20), matches = 0
+  Descent.new(top, :unlimited, target).walk(edit cache, Chain.starting_at(top), top.key(), node => {
+    if node.is_match { matches += 1 }
+  })
+
+  expect matches == 27
+  expect cache.computed == 27
+}

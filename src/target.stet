@@ -30,21 +30,20 @@ pub fn Target.is_met_by(self, group: Closure, key: Generators) -> Bool {
     and (@group_type is none or @group_type == fingerprint.type_of(group, key))
 }
 
-// Returns false only if no subgroup of the group is a match, among those whose index in it is at
-// most `max_index`, if there is one. The group has to have all of the target's lattice.
-pub fn Target.may_be_in(self, group: Closure, max_index: Int?) -> Bool {
+// Takes a group's point-group order and its lattice, which has to include the target's. Returns
+// false only if none of its subgroups is a match, of those whose index in it is at most any
+// `max_index`.
+pub fn Target.may_be_in(self, order: Int, lattice: Lattice, max_index: Int?) -> Bool {
   // By Lagrange's theorem, a subgroup's point group has an order that divides the group's.
-  order = if @group_type is some(wanted) { fingerprint.order_of(wanted) } else { group.order() }
-  if group.order() % order != 0 { return false }
+  final_order = if @group_type is some(wanted) { fingerprint.order_of(wanted) } else { order }
+  if order % final_order != 0 { return false }
 
   // A match's index is the point-group ratio times the enlargement, whose factors are along the
   // bases' diagonals. Dividing by them can't overflow.
   limit = max_index else return true
-  var left = limit / (group.order() / order)
-  if @lattice is some(lattice) {
-    for axis in 0..3 {
-      left /= lattice.basis[axis][axis] / group.lattice.basis[axis][axis]
-    }
+  var left = limit / (order / final_order)
+  if @lattice is some(final) {
+    for axis in 0..3 { left /= final.basis[axis][axis] / lattice.basis[axis][axis] }
   }
 
   left >= 1
