@@ -60,6 +60,42 @@ pub fn Limits.max_growth(self, chain_depth: Int, chain_index: Int) -> Int? {
   }
 }
 
+// Whether a chain that goes on by steps of these indexes is wanted all the way.
+spec fn Limits.allows_all(self, chain_depth: Int, chain_index: Int, steps: [Int]) -> Bool {
+  first = steps.first() else return true
+  first >= 2
+    and @allows(chain_depth + 1, chain_index * first, first)
+    and @allows_all(chain_depth + 1, chain_index * first, steps[1..])
+}
+
+spec fn growth_by(steps: [Int]) -> Int {
+  first = steps.first() else return 1
+  first * growth_by(steps[1..])
+}
+
+// No chain within the limits grows by more than `max_growth`, so none is lost by relying on it.
+pub proof fn growth_is_within_max(limits: Limits, depth: Int, index: Int, steps: [Int]) {
+  require depth >= 0, index >= 1, steps.size >= 1, limits.allows_all(depth, index, steps)
+  claim if limits.max_growth(depth, index) is some(most) { growth_by(steps) <= most }
+
+  growth_is_limited(limits, depth, index, steps)
+}
+
+proof fn growth_is_limited(limits: Limits, depth: Int, index: Int, steps: [Int]) {
+  require index >= 1, steps.size >= 1, limits.allows_all(depth, index, steps)
+  claim growth_by(steps) >= 1
+  claim match limits {
+    :depth(last) => depth < last and growth_by(steps) <= usual_step_index.power(last - depth)
+    :index(total) => index * growth_by(steps) <= total
+    :both(last, total) => depth < last and index * growth_by(steps) <= total
+    :unlimited => true
+  }
+
+  if steps.size > 1 {
+    growth_is_limited(limits, depth + 1, index * steps[0], steps[1..])
+  }
+}
+
 // A subgroup in the tree. `step` is the last of `chain`.
 pub data Node { step: read Step, chain: read Chain, is_last_child: Bool, is_match: Bool }
 

@@ -73,6 +73,15 @@ pub fn type_of(group: Closure, key: Generators) -> GroupType {
   types.get(fingerprint_of(group, key)) else panic("every space group is of one of the 230 types")
 }
 
+// Two lists of generators give the same type if each is inside the other's group.
+pub proof fn group_has_one_type(first: Generators, second: Generators) {
+  claim if Closure.of(first) returns a and Closure.of(second) returns b and a.key() returns key {
+    if a.contains_all(second) and b.contains_all(first) { type_of(b, b.key()) == type_of(a, key) }
+  }
+
+  closure.closures_go_by_members()
+}
+
 fn fingerprint_of(group: Closure, key: Generators) -> Fingerprint {
   operations = residues.operations_of(group, key)
   elements = operations.map(operation => element_of(operation, operations.size))

@@ -143,3 +143,8 @@ test "a type doesn't depend on the generators" (row: GroupType, picks: List<u8>)
     operations: extra + group.operations.reversed(),
   }) == row
 }
+
+test "a type's order is that of its point group" {
+  expect GroupType.all.filter(row => order_of(row) != examples.closure_of(row.generators).order())
+    == []
+}

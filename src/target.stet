@@ -1,4 +1,6 @@
 // What a search is looking for.
+part proofs/target
+
 import ./closure { Closure, Generators }
 import ./fingerprint
 import ./group_type { GroupType }
@@ -16,6 +18,12 @@ pub data CellOutsideGroup {}
 
 // `top` is the first group, whose translations are counted over `denominator`.
 pub fn Request.target(self, top: Closure, denominator: Int) -> Target? {
+  claim if succeeds and result is some(target) {
+    target.group_type == @group_type
+      and (target.lattice is none) == (@cell is none)
+      and if target.lattice is some(lattice) { top.lattice.includes(lattice) }
+  }
+
   if @group_type is none and @cell is none { return none }
   cell = @cell else return Target { group_type: @group_type, lattice: none }
 
@@ -34,6 +42,20 @@ pub fn Target.is_met_by(self, group: Closure, key: Generators) -> Bool {
 // false only if none of its subgroups is a match, of those whose index in it is at most any
 // `max_index`.
 pub fn Target.may_be_in(self, order: Int, lattice: Lattice, max_index: Int?) -> Bool {
+  // It's true whenever a match could have some point-group ratio and enlargement within the limit.
+  claim every ratio: Int, enlargement: Int {
+    if ratio >= 1
+        and enlargement >= 1
+        and order >= 1
+        and (if @group_type is some(wanted) { order == ratio * fingerprint.order_of(wanted) })
+        and (if @lattice is some(final) {
+          final.exact_volume() == enlargement * lattice.exact_volume()
+        })
+        and (if max_index is some(limit) { ratio * enlargement <= limit }) {
+      result
+    }
+  }
+
   // By Lagrange's theorem, a subgroup's point group has an order that divides the group's.
   final_order = if @group_type is some(wanted) { fingerprint.order_of(wanted) } else { order }
   if order % final_order != 0 { return false }
@@ -41,10 +63,12 @@ pub fn Target.may_be_in(self, order: Int, lattice: Lattice, max_index: Int?) -> 
   // A match's index is the point-group ratio times the enlargement, whose factors are along the
   // bases' diagonals. Dividing by them can't overflow.
   limit = max_index else return true
-  var left = limit / (order / final_order)
-  if @lattice is some(final) {
-    for axis in 0..3 { left /= final.basis[axis][axis] / lattice.basis[axis][axis] }
-  }
-
-  left >= 1
+  point_ratio = order / final_order
+  final = @lattice else return limit / point_ratio >= 1
+  a = final.basis[0][0] / lattice.basis[0][0]
+  b = final.basis[1][1] / lattice.basis[1][1]
+  c = final.basis[2][2] / lattice.basis[2][2]
+  proof is_within_enlargement(lattice, final, a, b, c)
+  proof divides_in_turn(limit, point_ratio, a, b, c)
+  limit / point_ratio / a / b / c >= 1
 }
