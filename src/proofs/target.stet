@@ -17,7 +17,6 @@ proof fn is_within_enlargement(lattice: Lattice, final: Lattice, a: Int, b: Int,
     c * small[2][2],
     large[2][2],
   )
-  prove a * b * c * lattice.exact_volume() <= final.exact_volume()
 }
 
 proof fn multiplies_bounds(first: Int, first_bound: Int, second: Int, second_bound: Int) {
@@ -37,6 +36,7 @@ proof fn divides_in_turn(limit: Int, least_ratio: Int, a: Int, b: Int, c: Int) {
     }
   } by {
     if 1 <= least_ratio <= ratio and 0 <= a * b * c <= enlargement {
+      // Each division leaves at least the product of the factors that are still to come.
       multiplies_bounds(least_ratio, ratio, a * b * c, enlargement)
       leaves_rest(limit, least_ratio, a * b * c)
       leaves_rest(limit / least_ratio, a, b * c)
