@@ -14,6 +14,7 @@ None.
 8. Whether I'm warned depends only on the group and the given cell, and never on how the generators were listed.
 9. A group's type never depends on its generators, its origin or its choice of right-handed axes. A mirror image has the same type, except in the eleven enantiomorphic pairs, where it has the other.
 10. A target shows every chain to a match within my limits, once, and no line that's off those chains, whatever the memory limit.
+11. With `--distinct`, of all the lines that show one matching subgroup, the first ends in `# match` and the others in `# match again`, whatever the memory limit.
 
 ## Other rules
 - `--depth` alone takes the steps of index 4 or less. Those include every maximal subgroup that isn't isomorphic to its parent.
@@ -28,10 +29,12 @@ None.
 - `--to-cell` is written and refused as `--cell` is, after any centering letter and colon. Its vectors are in the input's axes, whatever `--cell` is. A bad `--to` or `--to-cell` is refused before the generators are read, except for a lattice that has a translation that the first group lacks.
 - A match is a subgroup, other than the first group, that has the type and exactly the lattice that were asked for. A target only takes lines out of the tree, and the search goes on below a match.
 - With neither `--depth` nor `--index`, `--to` alone is a bad option, and `--to-cell` searches every depth and every index. No time goes on subgroups whose cell can no longer lead to the target's.
+- `--distinct` changes only the remarks on repeated matches, and adds `Subgroups found: M` after the count of chains. A repeat has the very same cell and generators as an earlier line, so conjugates aren't repeats, and a chain that my limits leave out doesn't make one. With neither `--to` nor `--to-cell`, it's a bad option.
+- Whatever is remembered for `--distinct` counts toward `--memory`. It may at most double the time of three searches: Pm-3m to Pnma with the cell a+c,2b,-a+c or 2a,2b,2c, and Fm-3m to P2_1/c with the cell a,b,c.
 - Conjugate subgroups each get a line, and a subgroup that several chains reach is shown and descended under each of them.
 - Under a group, the t steps come first, and each kind is in order of index. The tree doesn't depend on how the generators were listed.
 - Generators may use capitals and spaces. Decimals are refused, since 0.333 isn't 1/3, and so is an input with no generators.
 - Any of Unicode's line breaks ends a line and its comment, including a lone CR. A semicolon doesn't end a comment.
 - The input's axes have to be ones in which every rotation is an integer matrix, as they are in all the standard settings.
-- Lines are printed as they're found. An overflow or a rejected step ends the run, and leaves the tree unfinished, with no count of chains.
+- Lines are printed as they're found. An overflow or a rejected step ends the run, and leaves the tree unfinished, with no count of chains or of subgroups.
 - The units of `--memory` are powers of 1,024. The limit covers the kept closures, their keys and the gaps that dropped ones leave, and not the rest of the program. Two thirds of it are allowed for those gaps, so `--stats` reports at most a third as kept. With 0, nothing is kept.
