@@ -60,6 +60,20 @@ pub fn Limits.max_growth(self, chain_depth: Int, chain_index: Int) -> Int? {
   }
 }
 
+// Returns true only if the limits allow every way for a chain's index to get `growth` times larger.
+fn Limits.allows_any_steps(self, chain_depth: Int, chain_index: Int, growth: Int) -> Bool {
+  if growth > @max_step_index(chain_depth, chain_index) { return false }
+
+  match self {
+    // Each step at least doubles the index, so a small growth leaves no room for a step too many.
+    :depth(depth) | :both(depth, _) => {
+      least = 2.checked_pow(depth - chain_depth) else return true
+      growth / 2 < least
+    }
+    :index(_) | :unlimited => true
+  }
+}
+
 // Whether a chain that goes on by steps of these indexes is wanted all the way.
 spec fn Limits.allows_all(self, chain_depth: Int, chain_index: Int, steps: [Int]) -> Bool {
   first = steps.first() else return true
@@ -96,13 +110,29 @@ proof fn growth_is_limited(limits: Limits, depth: Int, index: Int, steps: [Int])
   }
 }
 
-// A subgroup in the tree. `step` is the last of `chain`.
-pub data Node { step: read Step, chain: read Chain, is_last_child: Bool, is_match: Bool }
+// A subgroup in the tree. `step` is the last of `chain`. A repeat is a match whose subgroup has
+// been visited before, and only a descent that finds repeats has any.
+pub data Node {
+  step: read Step,
+  chain: read Chain,
+  is_last_child: Bool,
+  is_match: Bool,
+  is_repeat: Bool,
+}
 
-pub type Descent { limits: Limits, target: Target?, catalog: Catalog }
+// A group that the walk is below, as the chain to it and its key, and the step that was taken from
+// it. `above` is the same for its parent.
+data Fork { chain: read Chain, key: read Generators, taken: read Step, above: read Fork? }
 
-pub fn Descent.new(group: Closure, limits: Limits, target: Target? = none) -> Descent {
-  Descent { limits, target, catalog: Catalog.of(group.rotations()) }
+pub type Descent { limits: Limits, target: Target?, finds_repeats: Bool, catalog: Catalog }
+
+pub fn Descent.new(
+  group: Closure,
+  limits: Limits,
+  target: Target? = none,
+  finds_repeats: Bool = false,
+) -> Descent {
+  Descent { limits, target, finds_repeats, catalog: Catalog.of(group.rotations()) }
 }
 
 // Visits each subgroup below the end of the chain, before its own subgroups. `key` is the canonical
@@ -114,6 +144,17 @@ pub fn Descent.walk<E>(
   key: Generators,
   visit: fn(Node) fails E,
 ) {
+  @walk_below(edit cache, none, chain, key, visit)
+}
+
+fn Descent.walk_below<E>(
+  self,
+  edit cache: Cache,
+  above: read Fork?,
+  chain: Chain,
+  key: Generators,
+  visit: fn(Node) fails E,
+) {
   if not @may_reach_target(chain.last.order(), key.lattice, chain.depth(), chain.index) { return }
 
   // Each step waits until the next one is found, which shows that it isn't the last.
@@ -121,30 +162,31 @@ pub fn Descent.walk<E>(
   @each_step(chain, key, step => {
     if @target is not none and not @leads_to_match(edit cache, chain, step) { return }
     if replace(edit waiting, step) is some(earlier) {
-      @descend(edit cache, chain, earlier, false, visit)
+      @descend(edit cache, Fork { chain, key, taken: earlier, above }, false, visit)
     }
   })
 
-  if waiting is some(last) { @descend(edit cache, chain, last, true, visit) }
+  if waiting is some(last) {
+    @descend(edit cache, Fork { chain, key, taken: last, above }, true, visit)
+  }
 }
 
 fn Descent.descend<E>(
   self,
   edit cache: Cache,
-  chain: Chain,
-  step: Step,
+  fork: Fork,
   is_last_child: Bool,
   visit: fn(Node) fails E,
 ) {
-  longer = chain.extended(step, cache.closure_of(step.subgroup))
-  visit(Node {
-    step,
-    chain: longer,
-    is_last_child,
-    is_match: @is_match(longer.last, step.subgroup),
-  })
+  step = fork.taken
+  longer = fork.chain.extended(step, cache.closure_of(step.subgroup))
+  is_match = @is_match(longer.last, step.subgroup)
+  is_repeat = is_match
+    and @finds_repeats
+    and @was_reached(edit cache, fork, Goal { key: step.subgroup, index: longer.index })
+  visit(Node { step, chain: longer, is_last_child, is_match, is_repeat })
 
-  @walk(edit cache, longer, step.subgroup, visit)
+  @walk_below(edit cache, fork, longer, step.subgroup, visit)
 }
 
 fn Descent.each_step<E>(self, chain: Chain, key: Generators, visit: fn(Step) fails E) {
@@ -182,4 +224,63 @@ fn Descent.leads_to_match(self, edit cache: Cache, chain: Chain, step: Step) -> 
   }
 
   false
+}
+
+// One particular subgroup, by its canonical generators and its index in the first group.
+data Goal { key: read Generators, index: Int }
+
+// Takes the last fork of a chain to the goal, and returns whether an earlier chain ends there too.
+// Such a chain would leave this one at some fork, by an earlier step. Searching for it keeps
+// nothing in memory, where a set of the matches so far could outgrow any limit.
+fn Descent.was_reached(self, edit cache: Cache, fork: Fork, goal: Goal) -> Bool {
+  if fork.above is some(above) and @was_reached(edit cache, above, goal) { return true }
+
+  // The goal is maximal in its parent, so none of its siblings has it inside.
+  if fork.taken.subgroup == goal.key { return false }
+
+  @has_step_toward(edit cache, fork.chain, fork.key, goal, before: fork.taken)
+}
+
+data Decided { answer: Bool }
+
+// Returns whether the chain can go on to the goal within the limits, by a step that comes before
+// any that's given. The goal has to be inside the chain's last group.
+fn Descent.has_step_toward(
+  self,
+  edit cache: Cache,
+  chain: Chain,
+  key: Generators,
+  goal: Goal,
+  before: read Step? = none,
+) -> Bool {
+  max_index = @limits.max_step_index(chain.depth(), chain.index)
+  maximal.each_step(chain.last, key, @catalog, max_index, goal.key.lattice, step => {
+    if before is some(end) and step.subgroup == end.subgroup { fail Decided { answer: false } }
+    if @leads_to_goal(edit cache, chain, step, goal) { fail Decided { answer: true } }
+  }) catch Decided(decided) {
+    return decided.answer
+  }
+
+  false
+}
+
+// Returns whether the step's subgroup is the goal, or has a chain to it within the limits.
+fn Descent.leads_to_goal(self, edit cache: Cache, chain: Chain, step: Step, goal: Goal) -> Bool {
+  if step.subgroup == goal.key { return true }
+
+  // The indexes rule out most steps before their closures are needed.
+  if goal.index / chain.index % step.index != 0 { return false }
+  depth = chain.depth() + 1
+  index = chain.index * step.index
+  growth = goal.index / index
+  if growth == 1 or (@limits.max_growth(depth, index) is some(most) and growth > most) {
+    return false
+  }
+
+  group = cache.closure_of(step.subgroup)
+  if not group.has_all(goal.key) { return false }
+
+  // Some chain of maximal subgroups leads to any subgroup, but it may be too long or too steep.
+  @limits.allows_any_steps(depth, index, growth)
+    or @has_step_toward(edit cache, chain.extended(step, group), step.subgroup, goal)
 }

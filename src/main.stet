@@ -1,5 +1,5 @@
-// subgroups [--cell BASIS] [--depth N] [--index N] [--to TYPE] [--to-cell BASIS] [--memory SIZE]
-//   [--stats] [FILE]
+// subgroups [--cell BASIS] [--depth N] [--index N] [--to TYPE] [--to-cell BASIS] [--distinct]
+//   [--memory SIZE] [--stats] [FILE]
 import cli
 import io
 import settings
@@ -26,12 +26,14 @@ data Options {
   to: TypeName?,     // show only the chains to a type, such as Pnma or 62
   // show only the chains to the lattice of three vectors, which may be centered, as in I:a-b,a+b,2c
   to_cell: cli.AnyText?,
+  distinct: Bool,  // mark each match that was shown before, and count the different subgroups
   // keep at most SIZE of closures, such as 512K or 2G
   memory: MemoryLimit = MemoryLimit { bytes: 64 * mebibyte },
   stats: Bool,  // say on standard error how well the closures were reused
 }
   where to is none or to_cell is not none or depth is not none or index is not none,
-    "--to needs --depth, --index or --to-cell"
+    "--to needs --depth, --index or --to-cell",
+    not distinct or to is not none or to_cell is not none, "--distinct needs --to or --to-cell"
 
 Options is cli.Cli {
   file as "FILE",
@@ -87,12 +89,12 @@ data BadTargetCell { mistake: notation.Mistake }
 
 fn Options.request(self) -> Request {
   group_type = @to?.group_type
-  text = @to_cell else return Request { group_type }
+  text = @to_cell else return Request { group_type, distinct: @distinct }
   cell = notation.parse_centered_cell(text.text()) catch notation.BadCell(bad) {
     fail BadTargetCell { mistake: bad.mistake }
   }
 
-  Request { group_type, cell }
+  Request { group_type, cell, distinct: @distinct }
 }
 
 fn read_generators(file: cli.File?, cell: notation.Cell) -> notation.Input {

@@ -1,5 +1,5 @@
 // These tests run the real main on a simulated machine.
-import server/scenarios { CommandResult, run_command }
+import server/scenarios { CommandResult, run_command, write_file }
 
 fn with_tool(scene: fn()) {
   scenarios.run(main, autostart: false, files: [("p41.txt", "-y, x, z+1/4\n")], scene)
@@ -563,6 +563,235 @@ test "a cell that's beyond the limits has no chains, however large it is" with s
       run_command("p41.txt {each("-d 30", "-i 1000000000")} --to-cell {edge}a,{edge}b,{edge}c")
     expect result.exit_code == 0
     expect result.stdout.lines()[2..] == ["Chains found: 0"]
+  })
+}
+
+test "a match that was shown before says so, and the subgroups are counted" with scenarios {
+  with_tool(() => {
+    tree = """
+      Maximal subgroups to any depth, on chains to type P2_1 (4) and cell a,b,5c
+      class 4      type P4_1 (76)  cell a,b,c  generators -y,x,z+1/4
+      ├─ t index 2  total 2  class 2      type P2_1 (4)  basis a,b,c  cell a,b,c  generators -x,-y,z+1/2
+      │  └─ k index 5  total 10  class 2      type P2_1 (4)  basis a,b,5c  cell a,b,5c  generators -x,-y,z+5/2  # match
+      └─ k index 5  total 5  class 4      type P4_1 (76)  basis a,b,5c  cell a,b,5c  generators -y,x,z+5/4
+         └─ t index 2  total 10  class 2      type P2_1 (4)  basis a,b,c  cell a,b,5c  generators -x,-y,z+5/2  # match again
+      Chains found: 2
+      Subgroups found: 1
+
+      """
+    memory = each("", "-m 0")
+    expect run_command("--to P21 --to-cell a,b,5c --distinct {memory}", input: "-y,x,z+1/4\n")
+      == CommandResult { stdout: tree }
+  })
+}
+
+test "perovskite's 40 chains end at 8 subgroups" with scenarios {
+  with_tool(() => {
+    tree = """
+      Maximal subgroups to any depth, on chains to type Pnma (62) and cell 2a,2b,a+c
+      class m-3m   type Pm-3m (221)  cell a,b,c  generators -y,x,z; -z,y,x; -x,-y,-z
+      └─ t index 3  total 3  class 4/mmm  type P4/mmm (123)  basis a,b,c  cell a,b,c  generators -z,y,x; -x,-y,z; -x,-y,-z
+         ├─ t index 2  total 6  class mmm    type Cmmm (65)  basis a,b,c  cell a,b,c  generators -x,y,-z; -z,-y,-x; -x,-y,-z
+         │  ├─ k index 2  total 12  class mmm    type Cmcm (63)  basis a,2b,c  cell a,2b,c  generators -x,y+1,-z; -z,-y,-x; -x,-y,-z
+         │  │  ├─ k index 2  total 24  class mmm    type Pnma (62)  basis 2a,b,a+c  cell 2a,2b,a+c  generators -x,y+1,-z; -z+1,-y,-x; -x,-y,-z  # match
+         │  │  └─ k index 2  total 24  class mmm    type Pnma (62)  basis 2a,b,a+c  cell 2a,2b,a+c  generators -x,y+1,-z; -z+1,-y,-x; -x+1,-y,-z  # match
+         │  ├─ k index 2  total 12  class mmm    type Cmcm (63)  basis a,2b,c  cell a,2b,c  generators -x,y+1,-z; -z,-y,-x; -x,-y+1,-z
+         │  │  ├─ k index 2  total 24  class mmm    type Pnma (62)  basis 2a,b,a+c  cell 2a,2b,a+c  generators -x,y+1,-z; -z+1,-y,-x; -x,-y+1,-z  # match
+         │  │  └─ k index 2  total 24  class mmm    type Pnma (62)  basis 2a,b,a+c  cell 2a,2b,a+c  generators -x,y+1,-z; -z+1,-y,-x; -x+1,-y+1,-z  # match
+         │  ├─ k index 2  total 12  class mmm    type Cmcm (63)  basis a,2b,c  cell a,2b,c  generators -x,y+1,-z; -z,-y+1,-x; -x,-y,-z
+         │  │  ├─ k index 2  total 24  class mmm    type Pnma (62)  basis 2a,b,a+c  cell 2a,2b,a+c  generators -x,y+1,-z; -z+1,-y+1,-x; -x,-y,-z  # match
+         │  │  └─ k index 2  total 24  class mmm    type Pnma (62)  basis 2a,b,a+c  cell 2a,2b,a+c  generators -x,y+1,-z; -z+1,-y+1,-x; -x+1,-y,-z  # match
+         │  ├─ k index 2  total 12  class mmm    type Cmcm (63)  basis a,2b,c  cell a,2b,c  generators -x,y+1,-z; -z,-y+1,-x; -x,-y+1,-z
+         │  │  ├─ k index 2  total 24  class mmm    type Pnma (62)  basis 2a,b,a+c  cell 2a,2b,a+c  generators -x,y+1,-z; -z+1,-y+1,-x; -x,-y+1,-z  # match
+         │  │  └─ k index 2  total 24  class mmm    type Pnma (62)  basis 2a,b,a+c  cell 2a,2b,a+c  generators -x,y+1,-z; -z+1,-y+1,-x; -x+1,-y+1,-z  # match
+         │  ├─ k index 2  total 12  class mmm    type Imma (74)  basis 2a,a+b,a+c  cell 2a,a+b,a+c  generators -x+1,y,-z; -z,-y,-x; -x,-y,-z
+         │  │  ├─ k index 2  total 24  class mmm    type Pnma (62)  basis a,-a+2b,c  cell 2a,2b,a+c  generators -x,y+1,-z; -z+1,-y+1,-x; -x,-y,-z  # match again
+         │  │  └─ k index 2  total 24  class mmm    type Pnma (62)  basis a,-a+2b,c  cell 2a,2b,a+c  generators -x,y+1,-z; -z+1,-y+1,-x; -x+1,-y+1,-z  # match again
+         │  ├─ k index 2  total 12  class mmm    type Imma (74)  basis 2a,a+b,a+c  cell 2a,a+b,a+c  generators -x+1,y,-z; -z,-y,-x; -x+1,-y,-z
+         │  │  ├─ k index 2  total 24  class mmm    type Pnma (62)  basis a,-a+2b,c  cell 2a,2b,a+c  generators -x,y+1,-z; -z+1,-y+1,-x; -x+1,-y,-z  # match again
+         │  │  └─ k index 2  total 24  class mmm    type Pnma (62)  basis a,-a+2b,c  cell 2a,2b,a+c  generators -x,y+1,-z; -z+1,-y+1,-x; -x,-y+1,-z  # match again
+         │  ├─ k index 2  total 12  class mmm    type Imma (74)  basis 2a,a+b,a+c  cell 2a,a+b,a+c  generators -x+1,y,-z; -z+1,-y,-x; -x,-y,-z
+         │  │  ├─ k index 2  total 24  class mmm    type Pnma (62)  basis a,-a+2b,c  cell 2a,2b,a+c  generators -x,y+1,-z; -z+1,-y,-x; -x,-y,-z  # match again
+         │  │  └─ k index 2  total 24  class mmm    type Pnma (62)  basis a,-a+2b,c  cell 2a,2b,a+c  generators -x,y+1,-z; -z+1,-y,-x; -x+1,-y+1,-z  # match again
+         │  ├─ k index 2  total 12  class mmm    type Imma (74)  basis 2a,a+b,a+c  cell 2a,a+b,a+c  generators -x+1,y,-z; -z+1,-y,-x; -x+1,-y,-z
+         │  │  ├─ k index 2  total 24  class mmm    type Pnma (62)  basis a,-a+2b,c  cell 2a,2b,a+c  generators -x,y+1,-z; -z+1,-y,-x; -x+1,-y,-z  # match again
+         │  │  └─ k index 2  total 24  class mmm    type Pnma (62)  basis a,-a+2b,c  cell 2a,2b,a+c  generators -x,y+1,-z; -z+1,-y,-x; -x,-y+1,-z  # match again
+         │  ├─ k index 2  total 12  class mmm    type Pbam (55)  basis 2a,b,a+c  cell 2a,b,a+c  generators -x,y,-z; -z+1,-y,-x; -x,-y,-z
+         │  │  ├─ k index 2  total 24  class mmm    type Pnma (62)  basis a,2b,c  cell 2a,2b,a+c  generators -x,y+1,-z; -z+1,-y,-x; -x,-y,-z  # match again
+         │  │  ├─ k index 2  total 24  class mmm    type Pnma (62)  basis a,2b,c  cell 2a,2b,a+c  generators -x,y+1,-z; -z+1,-y,-x; -x,-y+1,-z  # match again
+         │  │  ├─ k index 2  total 24  class mmm    type Pnma (62)  basis a,2b,c  cell 2a,2b,a+c  generators -x,y+1,-z; -z+1,-y+1,-x; -x,-y,-z  # match again
+         │  │  └─ k index 2  total 24  class mmm    type Pnma (62)  basis a,2b,c  cell 2a,2b,a+c  generators -x,y+1,-z; -z+1,-y+1,-x; -x,-y+1,-z  # match again
+         │  └─ k index 2  total 12  class mmm    type Pmmn (59)  basis 2a,b,a+c  cell 2a,b,a+c  generators -x,y,-z; -z+1,-y,-x; -x+1,-y,-z
+         │     ├─ k index 2  total 24  class mmm    type Pnma (62)  basis a,2b,c  cell 2a,2b,a+c  generators -x,y+1,-z; -z+1,-y,-x; -x+1,-y,-z  # match again
+         │     ├─ k index 2  total 24  class mmm    type Pnma (62)  basis a,2b,c  cell 2a,2b,a+c  generators -x,y+1,-z; -z+1,-y,-x; -x+1,-y+1,-z  # match again
+         │     ├─ k index 2  total 24  class mmm    type Pnma (62)  basis a,2b,c  cell 2a,2b,a+c  generators -x,y+1,-z; -z+1,-y+1,-x; -x+1,-y,-z  # match again
+         │     └─ k index 2  total 24  class mmm    type Pnma (62)  basis a,2b,c  cell 2a,2b,a+c  generators -x,y+1,-z; -z+1,-y+1,-x; -x+1,-y+1,-z  # match again
+         ├─ k index 2  total 6  class 4/mmm  type P4/mbm (127)  basis 2a,b,a+c  cell 2a,b,a+c  generators -z,y,x; -x+1,-y,z; -x,-y,-z
+         │  └─ t index 2  total 12  class mmm    type Pbam (55)  basis a,b,c  cell 2a,b,a+c  generators -x,y,-z; -z+1,-y,-x; -x,-y,-z
+         │     ├─ k index 2  total 24  class mmm    type Pnma (62)  basis a,2b,c  cell 2a,2b,a+c  generators -x,y+1,-z; -z+1,-y,-x; -x,-y,-z  # match again
+         │     ├─ k index 2  total 24  class mmm    type Pnma (62)  basis a,2b,c  cell 2a,2b,a+c  generators -x,y+1,-z; -z+1,-y,-x; -x,-y+1,-z  # match again
+         │     ├─ k index 2  total 24  class mmm    type Pnma (62)  basis a,2b,c  cell 2a,2b,a+c  generators -x,y+1,-z; -z+1,-y+1,-x; -x,-y,-z  # match again
+         │     └─ k index 2  total 24  class mmm    type Pnma (62)  basis a,2b,c  cell 2a,2b,a+c  generators -x,y+1,-z; -z+1,-y+1,-x; -x,-y+1,-z  # match again
+         ├─ k index 2  total 6  class 4/mmm  type P4/nmm (129)  basis 2a,b,a+c  cell 2a,b,a+c  generators -z,y,x; -x+1,-y,z; -x+1,-y,-z
+         │  └─ t index 2  total 12  class mmm    type Pmmn (59)  basis a,b,c  cell 2a,b,a+c  generators -x,y,-z; -z+1,-y,-x; -x+1,-y,-z
+         │     ├─ k index 2  total 24  class mmm    type Pnma (62)  basis a,2b,c  cell 2a,2b,a+c  generators -x,y+1,-z; -z+1,-y,-x; -x+1,-y,-z  # match again
+         │     ├─ k index 2  total 24  class mmm    type Pnma (62)  basis a,2b,c  cell 2a,2b,a+c  generators -x,y+1,-z; -z+1,-y,-x; -x+1,-y+1,-z  # match again
+         │     ├─ k index 2  total 24  class mmm    type Pnma (62)  basis a,2b,c  cell 2a,2b,a+c  generators -x,y+1,-z; -z+1,-y+1,-x; -x+1,-y,-z  # match again
+         │     └─ k index 2  total 24  class mmm    type Pnma (62)  basis a,2b,c  cell 2a,2b,a+c  generators -x,y+1,-z; -z+1,-y+1,-x; -x+1,-y+1,-z  # match again
+         ├─ k index 2  total 6  class 4/mmm  type P4/mbm (127)  basis 2a,b,a+c  cell 2a,b,a+c  generators -z+1,y,x; -x,-y,z; -x,-y,-z
+         │  └─ t index 2  total 12  class mmm    type Pbam (55)  basis a,b,c  cell 2a,b,a+c  generators -x,y,-z; -z+1,-y,-x; -x,-y,-z
+         │     ├─ k index 2  total 24  class mmm    type Pnma (62)  basis a,2b,c  cell 2a,2b,a+c  generators -x,y+1,-z; -z+1,-y,-x; -x,-y,-z  # match again
+         │     ├─ k index 2  total 24  class mmm    type Pnma (62)  basis a,2b,c  cell 2a,2b,a+c  generators -x,y+1,-z; -z+1,-y,-x; -x,-y+1,-z  # match again
+         │     ├─ k index 2  total 24  class mmm    type Pnma (62)  basis a,2b,c  cell 2a,2b,a+c  generators -x,y+1,-z; -z+1,-y+1,-x; -x,-y,-z  # match again
+         │     └─ k index 2  total 24  class mmm    type Pnma (62)  basis a,2b,c  cell 2a,2b,a+c  generators -x,y+1,-z; -z+1,-y+1,-x; -x,-y+1,-z  # match again
+         └─ k index 2  total 6  class 4/mmm  type P4/nmm (129)  basis 2a,b,a+c  cell 2a,b,a+c  generators -z+1,y,x; -x,-y,z; -x+1,-y,-z
+            └─ t index 2  total 12  class mmm    type Pmmn (59)  basis a,b,c  cell 2a,b,a+c  generators -x,y,-z; -z+1,-y,-x; -x+1,-y,-z
+               ├─ k index 2  total 24  class mmm    type Pnma (62)  basis a,2b,c  cell 2a,2b,a+c  generators -x,y+1,-z; -z+1,-y,-x; -x+1,-y,-z  # match again
+               ├─ k index 2  total 24  class mmm    type Pnma (62)  basis a,2b,c  cell 2a,2b,a+c  generators -x,y+1,-z; -z+1,-y,-x; -x+1,-y+1,-z  # match again
+               ├─ k index 2  total 24  class mmm    type Pnma (62)  basis a,2b,c  cell 2a,2b,a+c  generators -x,y+1,-z; -z+1,-y+1,-x; -x+1,-y,-z  # match again
+               └─ k index 2  total 24  class mmm    type Pnma (62)  basis a,2b,c  cell 2a,2b,a+c  generators -x,y+1,-z; -z+1,-y+1,-x; -x+1,-y+1,-z  # match again
+      Chains found: 40
+      Subgroups found: 8
+
+      """
+    memory = each("", "-m 0")
+    expect run_command(
+      "--distinct --to Pnma --to-cell a+c,2b,-a+c {memory}",
+      input: "-y,x,z; z,x,y; -x,-y,-z\n",
+    ) == CommandResult { stdout: tree }
+  })
+}
+
+test "conjugate subgroups aren't repeats" with scenarios {
+  with_tool(() => {
+    tree = """
+      Maximal subgroups to any depth, on chains to type P6_3cm (185) and cell 3a,2a+b,c
+      class 6/mmm  type P6_3/mmc (194)  cell a,b,c  generators y,-x+y,z+1/2; -x,-x+y,-z; -x,-y,-z
+      ├─ t index 2  total 2  class 6mm    type P6_3mc (186)  basis a,b,c  cell a,b,c  generators y,-x+y,z+1/2; -x,-x+y,z+1/2
+      │  ├─ k index 3  total 6  class 6mm    type P6_3cm (185)  basis 3a,2a+b,c  cell 3a,2a+b,c  generators y,-x+y,z+1/2; -x,-x+y,z+1/2  # match
+      │  ├─ k index 3  total 6  class 6mm    type P6_3cm (185)  basis 3a,2a+b,c  cell 3a,2a+b,c  generators y+1,-x+y,z+1/2; -x,-x+y,z+1/2  # match
+      │  └─ k index 3  total 6  class 6mm    type P6_3cm (185)  basis 3a,2a+b,c  cell 3a,2a+b,c  generators y+2,-x+y,z+1/2; -x,-x+y,z+1/2  # match
+      ├─ k index 3  total 3  class 6/mmm  type P6_3/mcm (193)  basis 3a,2a+b,c  cell 3a,2a+b,c  generators y,-x+y,z+1/2; -x,-x+y,-z; -x,-y,-z
+      │  └─ t index 2  total 6  class 6mm    type P6_3cm (185)  basis a,b,c  cell 3a,2a+b,c  generators y,-x+y,z+1/2; -x,-x+y,z+1/2  # match again
+      ├─ k index 3  total 3  class 6/mmm  type P6_3/mcm (193)  basis 3a,2a+b,c  cell 3a,2a+b,c  generators y+1,-x+y,z+1/2; -x,-x+y,-z; -x+1,-y,-z
+      │  └─ t index 2  total 6  class 6mm    type P6_3cm (185)  basis a,b,c  cell 3a,2a+b,c  generators y+1,-x+y,z+1/2; -x,-x+y,z+1/2  # match again
+      └─ k index 3  total 3  class 6/mmm  type P6_3/mcm (193)  basis 3a,2a+b,c  cell 3a,2a+b,c  generators y+2,-x+y,z+1/2; -x,-x+y,-z; -x+2,-y,-z
+         └─ t index 2  total 6  class 6mm    type P6_3cm (185)  basis a,b,c  cell 3a,2a+b,c  generators y+2,-x+y,z+1/2; -x,-x+y,z+1/2  # match again
+      Chains found: 6
+      Subgroups found: 3
+
+      """
+    write_file("ymno3.txt", "x-y,x,z+1/2; y,x,-z; -x,-y,-z\n")
+    memory = each("", "-m 0")
+    expect run_command("--to P6_3cm --to-cell 2a+b,-a+b,c --distinct ymno3.txt {memory}")
+      == CommandResult { stdout: tree }
+  })
+}
+
+test "the search goes on below a repeat" with scenarios {
+  with_tool(() => {
+    tree = """
+      Maximal subgroups to any depth, on chains to cell a,b,c
+      class 4/m    type P4/m (83)  cell a,b,c  generators -y,x,z; -x,-y,-z
+      ├─ t index 2  total 2  class 2/m    type P2/m (10)  basis a,b,c  cell a,b,c  generators -x,-y,z; -x,-y,-z  # match
+      │  ├─ t index 2  total 4  class -1     type P-1 (2)  basis a,b,c  cell a,b,c  generators -x,-y,-z  # match
+      │  │  └─ t index 2  total 8  class 1      type P1 (1)  basis a,b,c  cell a,b,c  generators x,y,z  # match
+      │  ├─ t index 2  total 4  class 2      type P2 (3)  basis a,b,c  cell a,b,c  generators -x,-y,z  # match
+      │  │  └─ t index 2  total 8  class 1      type P1 (1)  basis a,b,c  cell a,b,c  generators x,y,z  # match again
+      │  └─ t index 2  total 4  class m      type Pm (6)  basis a,b,c  cell a,b,c  generators x,y,-z  # match
+      │     └─ t index 2  total 8  class 1      type P1 (1)  basis a,b,c  cell a,b,c  generators x,y,z  # match again
+      ├─ t index 2  total 2  class -4     type P-4 (81)  basis a,b,c  cell a,b,c  generators -x,-y,z; -y,x,-z  # match
+      │  └─ t index 2  total 4  class 2      type P2 (3)  basis a,b,c  cell a,b,c  generators -x,-y,z  # match again
+      │     └─ t index 2  total 8  class 1      type P1 (1)  basis a,b,c  cell a,b,c  generators x,y,z  # match again
+      └─ t index 2  total 2  class 4      type P4 (75)  basis a,b,c  cell a,b,c  generators -y,x,z  # match
+         └─ t index 2  total 4  class 2      type P2 (3)  basis a,b,c  cell a,b,c  generators -x,-y,z  # match again
+            └─ t index 2  total 8  class 1      type P1 (1)  basis a,b,c  cell a,b,c  generators x,y,z  # match again
+      Chains found: 13
+      Subgroups found: 7
+
+      """
+    memory = each("", "-m 0")
+    expect run_command("--to-cell a,b,c --distinct {memory}", input: "-y,x,z; -x,-y,-z\n")
+      == CommandResult { stdout: tree }
+  })
+}
+
+test "a chain that's beyond the depth doesn't make a repeat" with scenarios {
+  with_tool(() => {
+    tree = """
+      Maximal subgroups to depth 2, by steps of index 4 or less, on chains to type P1 (1) and cell 2a,2b,c
+      class 3      type P3 (143)  cell a,b,c  generators -x+y,-x,z
+      ├─ k index 4  total 4  class 3      type P3 (143)  basis 2a,2b,c  cell 2a,2b,c  generators -x+y,-x,z
+      │  └─ t index 3  total 12  class 1      type P1 (1)  basis a,b,c  cell 2a,2b,c  generators x,y,z  # match
+      ├─ k index 4  total 4  class 3      type P3 (143)  basis 2a,2b,c  cell 2a,2b,c  generators -x+y,-x+1,z
+      │  └─ t index 3  total 12  class 1      type P1 (1)  basis a,b,c  cell 2a,2b,c  generators x,y,z  # match again
+      ├─ k index 4  total 4  class 3      type P3 (143)  basis 2a,2b,c  cell 2a,2b,c  generators -x+y+1,-x,z
+      │  └─ t index 3  total 12  class 1      type P1 (1)  basis a,b,c  cell 2a,2b,c  generators x,y,z  # match again
+      └─ k index 4  total 4  class 3      type P3 (143)  basis 2a,2b,c  cell 2a,2b,c  generators -x+y+1,-x+1,z
+         └─ t index 3  total 12  class 1      type P1 (1)  basis a,b,c  cell 2a,2b,c  generators x,y,z  # match again
+      Chains found: 4
+      Subgroups found: 1
+
+      """
+    memory = each("", "-m 0")
+    expect run_command("--to 1 --to-cell 2a,2b,c -d 2 --distinct {memory}", input: "-y,x-y,z\n")
+      == CommandResult { stdout: tree }
+  })
+}
+
+test "a type alone has repeats too, and only matches are marked" with scenarios {
+  with_tool(() => {
+    tree = """
+      Maximal subgroups to total index 4, on chains to type P2_1 (4)
+      class 4      type P4_1 (76)  cell a,b,c  generators -y,x,z+1/4
+      ├─ t index 2  total 2  class 2      type P2_1 (4)  basis a,b,c  cell a,b,c  generators -x,-y,z+1/2  # match
+      │  ├─ k index 2  total 4  class 2      type P2_1 (4)  basis 2a,b,c  cell 2a,b,c  generators -x,-y,z+1/2  # match
+      │  ├─ k index 2  total 4  class 2      type P2_1 (4)  basis 2a,b,c  cell 2a,b,c  generators -x+1,-y,z+1/2  # match
+      │  ├─ k index 2  total 4  class 2      type P2_1 (4)  basis 2a,a+b,c  cell 2a,a+b,c  generators -x,-y,z+1/2  # match
+      │  ├─ k index 2  total 4  class 2      type P2_1 (4)  basis 2a,a+b,c  cell 2a,a+b,c  generators -x+1,-y,z+1/2  # match
+      │  ├─ k index 2  total 4  class 2      type P2_1 (4)  basis a,2b,c  cell a,2b,c  generators -x,-y,z+1/2  # match
+      │  └─ k index 2  total 4  class 2      type P2_1 (4)  basis a,2b,c  cell a,2b,c  generators -x,-y+1,z+1/2  # match
+      ├─ k index 2  total 2  class 4      type P4_1 (76)  basis 2a,a+b,c  cell 2a,a+b,c  generators -y,x,z+1/4
+      │  └─ t index 2  total 4  class 2      type P2_1 (4)  basis a,b,c  cell 2a,a+b,c  generators -x,-y,z+1/2  # match again
+      └─ k index 2  total 2  class 4      type P4_1 (76)  basis 2a,a+b,c  cell 2a,a+b,c  generators -y+1,x,z+1/4
+         └─ t index 2  total 4  class 2      type P2_1 (4)  basis a,b,c  cell 2a,a+b,c  generators -x,-y,z+1/2  # match again
+      Chains found: 9
+      Subgroups found: 7
+
+      """
+    memory = each("", "-m 0")
+    expect run_command("--to P2_1 -i 4 --distinct {memory}", input: "-y,x,z+1/4\n")
+      == CommandResult { stdout: tree }
+  })
+}
+
+test "no chains end at no subgroups" with scenarios {
+  with_tool(() => {
+    tree = """
+      Maximal subgroups to depth 2, by steps of index 4 or less, on chains to type Fd-3m (227)
+      class m-3m   type Pm-3m (221)  cell a,b,c  generators -y,x,z; -z,y,x; -x,-y,-z
+      Chains found: 0
+      Subgroups found: 0
+
+      """
+    memory = each("", "-m 0")
+    expect run_command("--to Fd-3m -d 2 --distinct {memory}", input: "-y,x,z; z,x,y; -x,-y,-z\n")
+      == CommandResult { stdout: tree }
+  })
+}
+
+test "--distinct with no target is a bad option, whatever the generators are" with scenarios {
+  with_tool(() => {
+    expect run_command("--distinct {each("-d 2", "")}", input: each("-y,x,z+1/4\n", "nonsense"))
+      == refusal(2, "--distinct needs --to or --to-cell (see --help)")
+  })
+}
+
+test "a run that ends in an overflow prints neither count" with scenarios {
+  with_tool(() => {
+    plain = run_command("--to P1 -d 100", input: "x,y,z")
+    expect plain.exit_code == 1 and plain.stdout.ends_with("  # match\n")
+    expect run_command("--to P1 -d 100 --distinct", input: "x,y,z") == plain
   })
 }
 

@@ -7,8 +7,12 @@ import ./group_type { GroupType }
 import ./lattice { Lattice }
 import ./notation { CenteredCell }
 
-// What the user asked for, which may be nothing.
-pub data Request { group_type: GroupType? = none, cell: CenteredCell? = none }
+// What the user asked for, which may be nothing. `distinct` asks for repeated matches to be marked.
+pub data Request {
+  group_type: GroupType? = none,
+  cell: CenteredCell? = none,
+  distinct: Bool = false,
+}
 
 // The lattice is in the run's units, and is inside the first group's.
 pub data Target { group_type: GroupType?, lattice: Lattice? }

@@ -21,7 +21,7 @@ pub fn draw<E>(
   top = Frozen.of(Closure.of(input.generators))
   key = top.key()
   target = request.target(top, input.denominator)
-  search = Descent.new(top, limits, target)
+  search = Descent.new(top, limits, target, request.distinct)
   if not centering.is_standard(top.lattice, input.cell) { warn(warning(top, input.denominator)) }
 
   print(
@@ -30,17 +30,26 @@ pub fn draw<E>(
   )
   print("{class_text(top)}  {type_text(top, key)}  {group_text(key, input.denominator)}")
 
-  var margin = List<Text>(), matches = 0
+  var margin = List<Text>(), matches = 0, repeats = 0
   search.walk(edit cache, Chain.starting_at(top), key, node => {
     margin.truncate(node.chain.depth() - 1)
     branch = if node.is_last_child { "└─ " } else { "├─ " }
-    remark = if node.is_match { "  # match" } else { "" }
+    remark = if node.is_repeat {
+      "  # match again"
+    } else if node.is_match {
+      "  # match"
+    } else {
+      ""
+    }
+
     print("{margin.join("")}{branch}{node_text(node, input.denominator)}{remark}")
     if node.is_match { matches += 1 }
+    if node.is_repeat { repeats += 1 }
     margin.push(if node.is_last_child { "   " } else { "│  " })
   })
 
   if target is not none { print("Chains found: {matches}") }
+  if request.distinct { print("Subgroups found: {matches - repeats}") }
 }
 
 fn warning(group: Closure, denominator: Int) -> Text {

@@ -322,3 +322,72 @@ test "with no limits, a cell leaves the chains of every depth and index" {
   expect drawing(text, "a,b,c", :unlimited, request)[2..]
     == pruned(lines_of(text, :index(index)), line => line.column("cell") == cell)
 }
+
+// Takes a target's tree, and follows the ticket's words: it marks each match whose cell and
+// generators were on an earlier line, and counts the rest.
+fn with_repeats_marked(lines: [Text]) -> List<Text> {
+  var shown = Set<Text>(), marked = List<Text>()
+  for line in lines {
+    subgroup = line.cut_text("  cell ").1 else ""
+    marked.push(
+      if line.ends_with("  # match") and shown.has(subgroup) { "{line} again" } else { line }
+    )
+    shown.add(subgroup)
+  }
+
+  marked + ["Subgroups found: {marked.count(line => line.ends_with("# match"))}"]
+}
+
+fn expect_repeats_marked(text: Str, limits: Limits, request: Request, max_bytes: Int) {
+  expect drawing(text, "a,b,c", limits, Request { ..request, distinct: true }, max_bytes)
+    == with_repeats_marked(drawing(text, "a,b,c", limits, request))
+}
+
+type Sought = type_alone | cell_alone | type_and_cell
+
+test "just the matches that were shown before are marked, whatever the memory limit" (
+  drawn: Drawn,
+  small: SmallLimits,
+  sought: Sought,
+  choice: u16,
+  max_bytes: u16,
+) {
+  set_time_limit(120s)
+  lines = lines_of(drawn.text(), small.limits)
+  line = lines[Int(choice) % lines.size]
+  request = Request {
+    group_type: if sought is :cell_alone { none } else { line.group_type() },
+    cell: if sought is :type_alone {
+      none
+    } else {
+      notation.parse_centered_cell(line.column("cell"))
+    },
+  }
+
+  expect_repeats_marked(drawn.text(), small.limits, request, max_bytes)
+}
+
+// A cell grows in fewer steps while the point group is large, since its axes grow together. So the
+// chain that would come first, with its t steps at the top, is often the one that a depth leaves
+// out.
+test "a subgroup's first line is the first within the limits" {
+  set_time_limit(120s)
+  (text, cell) = each(
+    ("-y,x-y,z; -x,-y,-z", "2a,2b,2c"),
+    ("-x,-y,z; z,x,y", "2a,2b,2c"),
+    ("-x,-y,z; z,x,y", "3a,3b,3c"),
+    ("-y,x,z+1/4", "3a,3b,3c"),
+    ("x-y,x,z+1/2", "6a,4a+2b,c"),
+  )
+  limits: Limits = each(
+    :depth(2),
+    :depth(3),
+    :depth(4),
+    :both(2, 200),
+    :both(3, 200),
+    :both(4, 48),
+    :index(36),
+    :unlimited,
+  )
+  expect_repeats_marked(text, limits, Request { cell: notation.parse_centered_cell(cell) }, 1 << 20)
+}
