@@ -110,6 +110,38 @@ proof fn growth_is_limited(limits: Limits, depth: Int, index: Int, steps: [Int])
   }
 }
 
+// Where `allows_any_steps` says so, a chain is within the limits whichever steps it goes on by. So
+// relying on it never lets a chain that's left out of the tree make a match into a repeat.
+pub proof fn any_steps_are_allowed(limits: Limits, depth: Int, index: Int, steps: [Int]) {
+  require depth >= 0, index >= 1, every step in steps { step >= 2 }
+  claim every growth: Int {
+    if growth == growth_by(steps) and limits.allows_any_steps(depth, index, growth) {
+      limits.allows_all(depth, index, steps)
+    }
+  }
+
+  small_growth_is_allowed(limits, depth, index, steps)
+}
+
+proof fn small_growth_is_allowed(limits: Limits, depth: Int, index: Int, steps: [Int]) {
+  require index >= 1, every step in steps { step >= 2 }
+
+  spec growth = growth_by(steps)
+  claim growth >= 1 and (steps.size == 0 or growth >= 2)
+  claim limits.allows_all(depth, index, steps) or not match limits {
+    :depth(last) =>
+      depth < last and growth / 2 < 2.power(last - depth) and growth <= usual_step_index
+    :index(total) => index * growth <= total
+    :both(last, total) =>
+      depth < last and growth / 2 < 2.power(last - depth) and index * growth <= total
+    :unlimited => growth <= Int.max_value()
+  }
+
+  if steps.size > 0 {
+    small_growth_is_allowed(limits, depth + 1, index * steps[0], steps[1..])
+  }
+}
+
 // A subgroup in the tree. `step` is the last of `chain`. A repeat is a match whose subgroup has
 // been visited before, and only a descent that finds repeats has any.
 pub data Node {
