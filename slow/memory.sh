@@ -46,6 +46,7 @@ start "$pm_3m; x,y+1/2,z+1/2" '--depth 2 --index 5000' 1024 4096 16384 65536
 start 'x-y,x,z; y,x,-z; -x,-y,-z' '--depth 4' 1024 2048 4096 8192 32768 65536
 start "$pm_3m" '--to P2_1/c --to-cell 2a,2b,2c' 1024 4096
 start 'x,y,z' '--depth 1 --index 250' 1024 4096 65536
+start 'x,y,z' '--to P1 --index 64 --distinct' 1024 4096 65536
 
 failed=0
 for job in $started; do wait "$job" || failed=1; done

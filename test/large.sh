@@ -61,3 +61,13 @@ test "$(tail -n 1 long)" = "Chains found: 1"
 
 # Chains are printed as they're found, even where there are too many to finish.
 test "$("$PROGRAM" pm-3m --to-cell 64a,64b,64c | head -n 1000 | wc -l)" -eq 1000
+
+# So are the marks of --distinct, which don't wait for the end of the search.
+"$PROGRAM" pm-3m --to-cell 64a,64b,64c --distinct | head -n 1000 | grep -q '  # match again$'
+
+# Zirconia's chains end at 18 subgroups, and the lines that end in "# match" list each of them once.
+echo '-y,x,z; z,x,y; -x,-y,-z; x,y+1/2,z+1/2' > fm-3m
+"$PROGRAM" fm-3m --to P2_1/c --to-cell a,b,c --distinct --memory 0 > zirconia
+test "$(tail -n 2 zirconia)" = "$(printf 'Chains found: 1932\nSubgroups found: 18')"
+sed -n 's/.*  cell \(.*\)  # match.*/\1/p' zirconia | awk '!shown[$0]++' > firsts
+sed -n 's/.*  cell \(.*\)  # match$/\1/p' zirconia | cmp - firsts
