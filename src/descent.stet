@@ -265,12 +265,15 @@ data Goal { key: read Generators, index: Int }
 // Such a chain would leave this one at some fork, by an earlier step. Searching for it keeps
 // nothing in memory, where a set of the matches so far could outgrow any limit.
 fn Descent.was_reached(self, edit cache: Cache, fork: Fork, goal: Goal) -> Bool {
-  if fork.above is some(above) and @was_reached(edit cache, above, goal) { return true }
-
   // The goal is maximal in its parent, so none of its siblings has it inside.
-  if fork.taken.subgroup == goal.key { return false }
+  if fork.taken.subgroup != goal.key
+      and @has_step_toward(edit cache, fork.chain, fork.key, goal, before: fork.taken) {
+    return true
+  }
 
-  @has_step_toward(edit cache, fork.chain, fork.key, goal, before: fork.taken)
+  // The lowest forks go first. Most repeats are found there, and a search from higher up can have
+  // many chains to try that turn out to be too deep.
+  fork.above is some(above) and @was_reached(edit cache, above, goal)
 }
 
 data Decided { answer: Bool }
