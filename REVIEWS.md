@@ -32,3 +32,32 @@ The times are from `stet build`'s program, with up to four runs at once on four 
 - A byte-order mark, UTF-16, numbered and quoted lines, odd options, 90,000 generators, a linked file, a full disk, and the program's own output as input.
 - Peak memory on four trees, two of them with `--distinct`, under limits from 64K to 64M. The cache stayed within each, as far as the noise of about 100K lets me tell.
 - Real transitions of perovskite, zirconia and magnetite. Magnetite's 2,576 chains to Cc take a second.
+
+## 2027-01-07, second review, of commit b47c0c3
+I found one more bug, which also costs time. I saw no wrong answer and no panic. The code hasn't changed, so the bug above is still open.
+
+### Bug: minutes of searching for a few short chains, when `--index` is generous
+    $ echo '-y,x,z; z,x,y; -x,-y,-z' | tmp/main --to Pnma --depth 4 --index 1000
+
+This asks for perovskite's chains to Pnma of up to four steps. A large `--index` is the only way to lift `--depth`'s limit on a step's index. The right answer is the 120 chains that `--depth 4` alone gives in 1.2 seconds, and it should take seconds too: a step of index 5 or more leads to an isomorphic group, and Pnma takes four steps without one. The program gave those same chains after 122 seconds, and after 401 with `--index 2000`.
+
+Unlike the targets in the bug above, these can all be reached:
+
+| Generators | Options | The right answer | What it did |
+|-|-|-|-|
+| `-x,-y,-z` (P-1) | `--to P1 --depth 1 --index 500` | 1 chain, the only t step | answered after 190 s, and gave no answer in 420 s with `--index 1000` |
+| `-x,y+1/2,-z+1/2; -x,-y,-z` (P2_1/c) | `--to P1 --depth 2 --index 1000` | 3 chains, each of two t steps | answered after 261 s |
+
+Without `--index`, each gives the same chains in 0.1 s. In the first, even a terminal shows the match only when the search ends, though it's the tree's first step and NOTES.md says that lines are printed as they're found.
+
+The times are with up to four runs at once on four cores. They're from `stet build`'s program, except for the run that gave no answer and the one on a terminal, which were `stet release`'s.
+
+### For the owner to decide
+- Since `--to` ignores underscores, a screw axis in a shortened or mistyped symbol can vanish. `P3_12`, for quartz's P3_121, is taken as P312 (149), and `P6_22` as P622 (177). It's as documented, and only the heading shows it.
+- `--distinct` can also be slower with no `--depth`, which README.md doesn't mention. Pm-3m by `--to Pm-3m --to-cell 25a,25b,25c` took 7.5 s against 2.7 s. The ticket's three searches stayed within twice the time, even with `--memory 0`.
+
+### What I tried
+- All 230 types, from their Hall symbols and not from the program's table. Each got the right number, symbol and class with no warning, and `--to` took each symbol and number.
+- 905 random lattices of index 5 to 64, in groups of the 230 types, by `--to-cell --distinct`. The matches were just the subgroups that a brute-force search of my own found, and each mark and count of subgroups was right. Four more ran past my limit of 20 s.
+- About 40 superstructures, most of them real, such as NaNbO3's, PbZrO3's, maghemite's and 1T-TaS2's, timed with and without `--distinct`. Those that took over ten seconds had over 10,000 chains.
+- Closed standard streams, a folder, a named pipe, output appended to the input file, names and options that aren't UTF-8, repeated options, odd sizes and fractions, and a 256K stack.
