@@ -795,6 +795,38 @@ test "a run that ends in an overflow prints neither count" with scenarios {
   })
 }
 
+test "with a cell, a depth takes steps of any index" with scenarios {
+  with_tool(() => {
+    tree = """
+      Maximal subgroups to depth 3, on chains to type P4_1 (76) and cell a,b,5c
+      class 4      type P4_1 (76)  cell a,b,c  generators -y,x,z+1/4
+      └─ k index 5  total 5  class 4      type P4_1 (76)  basis a,b,5c  cell a,b,5c  generators -y,x,z+5/4  # match
+      Chains found: 1
+
+      """
+    expect run_command("--to P41 --to-cell a,b,5c --depth 3", input: "-y,x,z+1/4\n")
+      == CommandResult { stdout: tree }
+  })
+}
+
+test "such a step may come first or last, and lead to a repeat" with scenarios {
+  with_tool(() => {
+    tree = """
+      Maximal subgroups to depth 2, on chains to type P2_1 (4) and cell a,b,5c
+      class 4      type P4_1 (76)  cell a,b,c  generators -y,x,z+1/4
+      ├─ t index 2  total 2  class 2      type P2_1 (4)  basis a,b,c  cell a,b,c  generators -x,-y,z+1/2
+      │  └─ k index 5  total 10  class 2      type P2_1 (4)  basis a,b,5c  cell a,b,5c  generators -x,-y,z+5/2  # match
+      └─ k index 5  total 5  class 4      type P4_1 (76)  basis a,b,5c  cell a,b,5c  generators -y,x,z+5/4
+         └─ t index 2  total 10  class 2      type P2_1 (4)  basis a,b,c  cell a,b,5c  generators -x,-y,z+5/2  # match again
+      Chains found: 2
+      Subgroups found: 1
+
+      """
+    expect run_command("--to P2_1 --to-cell a,b,5c -d 2 --distinct -m 0", input: "-y,x,z+1/4\n")
+      == CommandResult { stdout: tree }
+  })
+}
+
 // No input leads to a rejected step, so this stands in for a main that has met one.
 fn main_after_rejection() -> u8 { report_rejection(:wrong_order) }
 
