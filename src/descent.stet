@@ -25,7 +25,7 @@ pub type Limits =
   | unlimited
 
 // Whether a chain of this depth and total index, whose last step has `step_index`, is wanted.
-spec fn Limits.allows(self, chain_depth: Int, chain_index: Int, step_index: Int) -> Bool {
+pub spec fn Limits.allows(self, chain_depth: Int, chain_index: Int, step_index: Int) -> Bool {
   match self {
     :depth(depth) => chain_depth <= depth and step_index <= 4
     :index(index) => chain_index <= index

@@ -77,6 +77,14 @@ TypeName is FromText {
 }
 
 fn Options.limits(self) -> Limits {
+  // Only the limits that I give can keep me from a cell that I name.
+  claim every depth: Int, index: Int, step: Int {
+    if @to_cell is not none and step <= Int.max_value() {
+      result.allows(depth, index, step)
+        == (depth <= (@depth else depth) and index <= (@index else index))
+    }
+  }
+
   match (@depth, @index) {
     (some(depth), some(index)) => :both(depth, index)
     (none, some(index)) => :index(index)
