@@ -3,6 +3,7 @@
 import ./cache { Cache }
 import ./chain { Chain }
 import ./closure { Closure, Generators }
+import ./distance
 import ./exact
 import ./lattice { Lattice }
 import ./maximal
@@ -47,6 +48,18 @@ pub fn Limits.max_step_index(self, chain_depth: Int, chain_index: Int) -> Int {
     :depth(_) => usual_step_index
     :index(index) | :both(_, index) => index / chain_index
     :unlimited => Int.max_value()
+  }
+}
+
+// Returns how many more steps a chain may have, or none if its depth has no limit.
+fn Limits.steps_left(self, chain_depth: Int) -> Int? {
+  claim every depth: Int, index: Int, step: Int {
+    if result is some(left) and @allows(depth, index, step) { depth - chain_depth <= left }
+  }
+
+  match self {
+    :depth(depth) | :both(depth, _) => depth - chain_depth
+    :index(_) | :unlimited => none
   }
 }
 
@@ -156,7 +169,13 @@ pub data Node {
 // it. `above` is the same for its parent.
 data Fork { chain: read Chain, key: read Generators, taken: read Step, above: read Fork? }
 
-pub type Descent { limits: Limits, target: Target?, finds_repeats: Bool, catalog: Catalog }
+pub type Descent {
+  limits: Limits,
+  target: Target?,
+  finds_repeats: Bool,
+  catalog: Catalog,
+  primes: List<Int>,  // those whose k steps are counted ahead, to see if they fit in the depth
+}
 
 pub fn Descent.new(
   group: Closure,
@@ -164,7 +183,13 @@ pub fn Descent.new(
   target: Target? = none,
   finds_repeats: Bool = false,
 ) -> Descent {
-  Descent { limits, target, finds_repeats, catalog: Catalog.of(group.rotations()) }
+  primes = if limits.steps_left(0) is not none and target?.lattice is some(lattice) {
+    distance.primes_between(group.lattice, lattice, limits.max_step_index(0, 1))
+  } else {
+    [2, 3]  // Most steps are by these, and a prime that's left out only makes the count too low.
+  }
+
+  Descent { limits, target, finds_repeats, catalog: Catalog.of(group.rotations()), primes }
 }
 
 // Visits each subgroup below the end of the chain, before its own subgroups. `key` is the canonical
@@ -213,17 +238,33 @@ fn Descent.descend<E>(
   step = fork.taken
   longer = fork.chain.extended(step, cache.closure_of(step.subgroup))
   is_match = @is_match(longer.last, step.subgroup)
-  is_repeat = is_match
-    and @finds_repeats
-    and @was_reached(edit cache, fork, Goal { key: step.subgroup, index: longer.index })
+  is_repeat = is_match and @finds_repeats and @was_reached(edit cache, fork, Goal {
+    key: step.subgroup,
+    order: longer.last.order(),
+    index: longer.index,
+  })
+
   visit(Node { step, chain: longer, is_last_child, is_match, is_repeat })
 
   @walk_below(edit cache, fork, longer, step.subgroup, visit)
 }
 
 fn Descent.each_step<E>(self, chain: Chain, key: Generators, visit: fn(Step) fails E) {
+  if @target is some(target)
+      and target.lattice is some(lattice)
+      and not @has_steps_for(chain, target.final_order(chain.last.order()), lattice) {
+    return
+  }
+
   max_index = @limits.max_step_index(chain.depth(), chain.index)
   maximal.each_step(chain.last, key, @catalog, max_index, @target?.lattice, visit)
+}
+
+// Returns false only if the depth leaves the chain too few steps to reach a subgroup that has this
+// point-group order and lattice.
+fn Descent.has_steps_for(self, chain: Chain, order: Int, lattice: Lattice) -> Bool {
+  left = @limits.steps_left(chain.depth()) else return true
+  distance.fewest_steps(chain.last, order, lattice, @primes) <= left
 }
 
 // Takes a group's point-group order and lattice, and the depth and index of the chain to it.
@@ -258,8 +299,9 @@ fn Descent.leads_to_match(self, edit cache: Cache, chain: Chain, step: Step) -> 
   false
 }
 
-// One particular subgroup, by its canonical generators and its index in the first group.
-data Goal { key: read Generators, index: Int }
+// One particular subgroup, by its canonical generators, its point-group order and its index in the
+// first group.
+data Goal { key: read Generators, order: Int, index: Int }
 
 // Takes the last fork of a chain to the goal, and returns whether an earlier chain ends there too.
 // Such a chain would leave this one at some fork, by an earlier step. Searching for it keeps
@@ -288,6 +330,8 @@ fn Descent.has_step_toward(
   goal: Goal,
   before: read Step? = none,
 ) -> Bool {
+  if not @has_steps_for(chain, goal.order, goal.key.lattice) { return false }
+
   max_index = @limits.max_step_index(chain.depth(), chain.index)
   maximal.each_step(chain.last, key, @catalog, max_index, goal.key.lattice, step => {
     if before is some(end) and step.subgroup == end.subgroup { fail Decided { answer: false } }

@@ -124,3 +124,12 @@ test "no closure is worked out for a subgroup that can't lead to the target" {
   expect matches == 27
   expect cache.computed == 27
 }
+
+test "the search doesn't go below a group whose cell has too few steps left to grow in" {
+  top = Frozen.of(Example.pnma.closure())
+  target = Target { group_type: none, lattice: top.lattice.scaled(27) }
+  var cache = Cache.new(1 << 16)
+  Descent.new(top, :both(8, Int.max_value()), target)
+    .walk(edit cache, Chain.starting_at(top), top.key(), _ => panic("nothing matches"))
+  expect cache.computed == 0
+}

@@ -30,25 +30,35 @@ pub fn prime_power(number: Int) -> (Field, Int)? {
   if rest == 1 { (Field { prime }, exponent) } else { none }
 }
 
-// Returns the powers of primes that divide `number` and are at most `limit`, in ascending order.
-pub fn prime_powers_in(number: Int, limit: Int) -> List<Int> {
+// Returns the primes that divide `number` and are at most `limit`, in ascending order.
+pub fn primes_in(number: Int, limit: Int) -> List<Int> {
   require number >= 1
 
-  var powers = List<Int>(), rest = number, divisor = 2
+  var primes = List<Int>(), rest = number, divisor = 2
   while divisor <= limit and divisor <= rest / divisor {
-    var power = 1
-    while rest % divisor == 0 {
-      rest /= divisor
-      power *= divisor
-      powers.push(power)
-    }
-
-    divisor += 1
+    if rest % divisor == 0 { primes.push(divisor) }
+    while rest % divisor == 0 { rest /= divisor }
+    divisor += if divisor == 2 { 1 } else { 2 }
   }
 
   // What's left is a prime, unless it's above the limit.
-  if rest > 1 { powers.push(rest) }
-  powers.filter(power => power <= limit).sorted()
+  if 1 < rest <= limit { primes.push(rest) }
+  primes
+}
+
+// Returns how many times the prime divides `number`.
+pub fn exponent_in(number: Int, prime: Int) -> Int {
+  require number >= 1, prime >= 2
+
+  if number % prime == 0 { 1 + exponent_in(number / prime, prime) } else { 0 }
+}
+
+// Returns the powers of primes that divide `number` and are at most `limit`, in ascending order.
+pub fn prime_powers_in(number: Int, limit: Int) -> List<Int> {
+  primes_in(number, limit)
+    .flat_map(prime => List.filled_by(exponent_in(number, prime), at => prime.pow(at + 1)))
+    .filter(power => power <= limit)
+    .sorted()
 }
 
 fn Field.multiply_add(self, a: Int, b: Int, c: Int) -> Int {

@@ -136,6 +136,17 @@ fn fold(rotation: Matrix) -> Int {
   }
 }
 
+// The crystal families, with the three that have no axis above twofold as one.
+pub type Family = cubic | hexagonal | tetragonal | lower
+
+pub fn family(rotations: [Matrix]) -> Family {
+  folds = rotations.map(fold)
+
+  // One threefold axis has two rotations, and at most two rotoinversions.
+  if folds.count(each => each == 3) > 4 { return :cubic }
+  if folds.has(3) { :hexagonal } else if folds.has(4) { :tetragonal } else { :lower }
+}
+
 // Returns the Hermann-Mauguin symbol of the group's crystal class.
 pub fn crystal_class(rotations: [Matrix]) -> Str {
   highest_fold = rotations.map(fold).max() else panic("a group has the identity")

@@ -42,6 +42,11 @@ pub fn Target.is_met_by(self, group: Closure, key: Generators) -> Bool {
     and (@group_type is none or @group_type == fingerprint.type_of(group, key))
 }
 
+// Takes a group's point-group order, and returns the largest that a match below it could have.
+pub fn Target.final_order(self, order: Int) -> Int {
+  if @group_type is some(wanted) { fingerprint.order_of(wanted) } else { order }
+}
+
 // Takes a group's point-group order and its lattice, which has to include the target's. Returns
 // false only if none of its subgroups is a match, of those whose index in it is at most any
 // `max_index`.
@@ -61,7 +66,7 @@ pub fn Target.may_be_in(self, order: Int, lattice: Lattice, max_index: Int?) -> 
   }
 
   // By Lagrange's theorem, a subgroup's point group has an order that divides the group's.
-  final_order = if @group_type is some(wanted) { fingerprint.order_of(wanted) } else { order }
+  final_order = @final_order(order)
   if order % final_order != 0 { return false }
 
   // A match's index is the point-group ratio times the enlargement, whose factors are along the
