@@ -15,9 +15,10 @@ None.
 9. A group's type never depends on its generators, its origin or its choice of right-handed axes. A mirror image has the same type, except in the eleven enantiomorphic pairs, where it has the other.
 10. A target shows every chain to a match within my limits, once, and no line that's off those chains, whatever the memory limit.
 11. With `--distinct`, of all the lines that show one matching subgroup, the first ends in `# match` and the others in `# match again`, whatever the memory limit.
+12. With `--to-cell` and no `--index`, `--depth N` shows just those chains of the unlimited search that have at most N steps.
 
 ## Other rules
-- `--depth` alone takes the steps of index 4 or less. Those include every maximal subgroup that isn't isomorphic to its parent.
+- With neither `--index` nor `--to-cell`, `--depth` takes the steps of index 4 or less. Those include every maximal subgroup that isn't isomorphic to its parent.
 - The oldest closure is the one that has gone unused for longest.
 - The cell that grows is the primitive one, so losing a centering counts as an enlargement. Bases are primitive too, and aren't turned into the conventional settings of the International Tables.
 - A measured memory limit is enough. It needn't be proved.

@@ -18,9 +18,11 @@ pub const usual_step_index = 4
 pub type Positive = Int where it >= 1
 
 // `index` limits a chain's total index. With `depth` alone, each step is limited to
-// `usual_step_index`. An unlimited descent only ends if its target has a lattice.
+// `usual_step_index`, and `steps` is a depth with no such limit. That and an unlimited descent only
+// end if the target has a lattice.
 pub type Limits =
   | depth(Positive)
+  | steps(Positive)
   | index(Positive)
   | both(depth: Positive, index: Positive)
   | unlimited
@@ -29,6 +31,7 @@ pub type Limits =
 pub spec fn Limits.allows(self, chain_depth: Int, chain_index: Int, step_index: Int) -> Bool {
   match self {
     :depth(depth) => chain_depth <= depth and step_index <= 4
+    :steps(depth) => chain_depth <= depth and step_index <= Int.max_value()
     :index(index) => chain_index <= index
     :both(depth, index) => chain_depth <= depth and chain_index <= index
     :unlimited => step_index <= Int.max_value()
@@ -44,10 +47,10 @@ pub fn Limits.max_step_index(self, chain_depth: Int, chain_index: Int) -> Int {
   }
 
   match self {
-    :depth(depth) | :both(depth, _) if chain_depth >= depth => 1
+    :depth(depth) | :steps(depth) | :both(depth, _) if chain_depth >= depth => 1
     :depth(_) => usual_step_index
     :index(index) | :both(_, index) => index / chain_index
-    :unlimited => Int.max_value()
+    :steps(_) | :unlimited => Int.max_value()
   }
 }
 
@@ -58,7 +61,7 @@ fn Limits.steps_left(self, chain_depth: Int) -> Int? {
   }
 
   match self {
-    :depth(depth) | :both(depth, _) => depth - chain_depth
+    :depth(depth) | :steps(depth) | :both(depth, _) => depth - chain_depth
     :index(_) | :unlimited => none
   }
 }
@@ -68,6 +71,7 @@ fn Limits.steps_left(self, chain_depth: Int) -> Int? {
 pub fn Limits.max_growth(self, chain_depth: Int, chain_index: Int) -> Int? {
   match self {
     :depth(depth) => usual_step_index.checked_pow(depth - chain_depth)
+    :steps(depth) => if chain_depth >= depth { 1 } else { none }
     :index(_) | :both(_, _) => @max_step_index(chain_depth, chain_index)
     :unlimited => none
   }
@@ -79,7 +83,7 @@ fn Limits.allows_any_steps(self, chain_depth: Int, chain_index: Int, growth: Int
 
   match self {
     // Each step at least doubles the index, so a small growth leaves no room for a step too many.
-    :depth(depth) | :both(depth, _) => {
+    :depth(depth) | :steps(depth) | :both(depth, _) => {
       least = 2.checked_pow(depth - chain_depth) else return true
       growth / 2 < least
     }
@@ -113,6 +117,7 @@ proof fn growth_is_limited(limits: Limits, depth: Int, index: Int, steps: [Int])
   claim growth_by(steps) >= 1
   claim match limits {
     :depth(last) => depth < last and growth_by(steps) <= usual_step_index.power(last - depth)
+    :steps(last) => depth < last
     :index(total) => index * growth_by(steps) <= total
     :both(last, total) => depth < last and index * growth_by(steps) <= total
     :unlimited => true
@@ -144,6 +149,8 @@ proof fn small_growth_is_allowed(limits: Limits, depth: Int, index: Int, steps: 
   claim limits.allows_all(depth, index, steps) or not match limits {
     :depth(last) =>
       depth < last and growth / 2 < 2.power(last - depth) and growth <= usual_step_index
+    :steps(last) =>
+      depth < last and growth / 2 < 2.power(last - depth) and growth <= Int.max_value()
     :index(total) => index * growth <= total
     :both(last, total) =>
       depth < last and growth / 2 < 2.power(last - depth) and index * growth <= total

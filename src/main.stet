@@ -21,7 +21,8 @@ data Options {
   file: cli.File?,
   // imply the translations by three vectors, such as 2a,a+b,c (a,b,c by default)
   cell: cli.AnyText = cli.AnyText("a,b,c"),
-  depth: Positive?,  // stop after N steps; without --index, take only steps of index 4 or less
+  // stop after N steps; without --index or --to-cell, take only steps of index 4 or less
+  depth: Positive?,
   index: Positive?,  // stop at a total index of N
   to: TypeName?,     // show only the chains to a type, such as Pnma or 62
   // show only the chains to the lattice of three vectors, which may be centered, as in I:a-b,a+b,2c
@@ -89,6 +90,7 @@ fn Options.limits(self) -> Limits {
     (some(depth), some(index)) => :both(depth, index)
     (none, some(index)) => :index(index)
     (none, none) if @to_cell is not none => :unlimited
+    (some(depth), none) if @to_cell is not none => :steps(depth)
     (depth, none) => :depth(depth else 1)
   }
 }

@@ -459,7 +459,7 @@ test "perovskite has 40 chains to the Pnma of one supercell" with scenarios {
 test "a target's cell may be centered" with scenarios {
   with_tool(() => {
     tree = """
-      Maximal subgroups to depth 2, by steps of index 4 or less, on chains to type I4/mcm (140) and cell 2a,a+b,a+c
+      Maximal subgroups to depth 2, on chains to type I4/mcm (140) and cell 2a,a+b,a+c
       class m-3m   type Pm-3m (221)  cell a,b,c  generators -y,x,z; -z,y,x; -x,-y,-z
       ├─ t index 3  total 3  class 4/mmm  type P4/mmm (123)  basis a,b,c  cell a,b,c  generators -y,x,z; -x,y,-z; -x,-y,-z
       │  ├─ k index 2  total 6  class 4/mmm  type I4/mcm (140)  basis 2a,a+b,a+c  cell 2a,a+b,a+c  generators -y,x,z; -x,y,-z; -x+1,-y,-z  # match
@@ -719,7 +719,7 @@ test "the search goes on below a repeat" with scenarios {
 test "a chain that's beyond the depth doesn't make a repeat" with scenarios {
   with_tool(() => {
     tree = """
-      Maximal subgroups to depth 2, by steps of index 4 or less, on chains to type P1 (1) and cell 2a,2b,c
+      Maximal subgroups to depth 2, on chains to type P1 (1) and cell 2a,2b,c
       class 3      type P3 (143)  cell a,b,c  generators -x+y,-x,z
       ├─ k index 4  total 4  class 3      type P3 (143)  basis 2a,2b,c  cell 2a,2b,c  generators -x+y,-x,z
       │  └─ t index 3  total 12  class 1      type P1 (1)  basis a,b,c  cell 2a,2b,c  generators x,y,z  # match

@@ -60,6 +60,7 @@ fn warning(group: Closure, denominator: Int) -> Text {
 fn heading(limits: Limits) -> Text {
   "Maximal subgroups " + match limits {
     :depth(depth) => "to depth {depth}, by steps of index {descent.usual_step_index} or less"
+    :steps(depth) => "to depth {depth}"
     :index(index) => "to total index {index}"
     :both(depth, index) => "to depth {depth} and total index {index}"
     :unlimited => "to any depth"

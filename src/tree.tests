@@ -63,8 +63,12 @@ fn drawing(
 }
 
 fn lines_of(text: Str, limits: Limits, cell: Str = "a,b,c") -> List<Line> {
+  lines_in(drawing(text, cell, limits))
+}
+
+fn lines_in(tree: [Text]) -> List<Line> {
   var lines = List<Line>()
-  for line in drawing(text, cell, limits) {
+  for line in tree {
     for branch in ["├─ ", "└─ "] {
       if line.cut_text(branch) is (margin, some(columns)) {
         lines.push(Line { margin, branch, columns })
@@ -383,6 +387,8 @@ test "a subgroup's first line is the first within the limits" {
     :depth(2),
     :depth(3),
     :depth(4),
+    :steps(2),
+    :steps(3),
     :both(2, 200),
     :both(3, 200),
     :both(4, 48),
@@ -390,4 +396,51 @@ test "a subgroup's first line is the first within the limits" {
     :unlimited,
   )
   expect_repeats_marked(text, limits, Request { cell: notation.parse_centered_cell(cell) }, 1 << 20)
+}
+
+// Compares a search to a depth with the unlimited one, cut down afterward.
+fn expect_shallow_chains(text: Str, request: Request, depth: Int, max_bytes: Int) {
+  shallow =
+    lines_in(drawing(text, "a,b,c", :unlimited, request)).filter(line => line.depth() <= depth)
+  matches = Set.of(shallow.filter_map(line => line.columns.strip_suffix("  # match")))
+  unmarked = shallow.map(line => Line { ..line, columns: line.columns.trim_suffix("  # match") })
+  found = drawing(text, "a,b,c", :steps(depth), request, max_bytes)
+    .filter(line => not line.starts_with("warning: "))
+  expect found[2..] == pruned(unmarked, line => matches.has(line.columns))
+  expect_repeats_marked(text, :steps(depth), request, max_bytes)
+}
+
+type Depth = Int where 1 <= it <= 4
+
+test "with a cell, a depth leaves just the unlimited search's chains that are that short" (
+  drawn: Drawn,
+  choice: u16,
+  has_type: Bool,
+  depth: Depth,
+  max_bytes: u16,
+) {
+  set_time_limit(120s)
+  lines = lines_of(drawn.text(), :both(2, 14))
+  line = lines[Int(choice) % lines.size]
+
+  // With no type, the chains go on down to P1, and a large point group has thousands.
+  is_small = examples.closure_of(drawn.text()).order() <= 4
+  request = Request {
+    group_type: if has_type or not is_small { line.group_type() } else { none },
+    cell: notation.parse_centered_cell(line.column("cell")),
+  }
+
+  expect_shallow_chains(drawn.text(), request, depth, max_bytes)
+}
+
+test "so it does where the steps are of index 5, 7, 9 and 27" {
+  set_time_limit(120s)
+  (text, cell) = each(
+    ("-y,x,z+1/4", "5a,2a+b,7c"),
+    ("-y,x,z; -x,-y,-z", "3a,3b,c"),
+    ("-x,-y,z; z,x,y", "3a,3b,3c"),
+    ("x-y,x,z+1/6", "7a,3a+b,5c"),
+  )
+  request = Request { cell: notation.parse_centered_cell(cell) }
+  expect_shallow_chains(text, request, each(1..=4), 1 << 20)
 }
