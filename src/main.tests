@@ -827,6 +827,21 @@ test "such a step may come first or last, and lead to a repeat" with scenarios {
   })
 }
 
+test "a target that symmetry rules out has no chains, and nothing is searched" with scenarios {
+  with_tool(() => {
+    (input, options) = each(
+      ("x-y,x,z+1/3; -y,-x,-z+2/3", "--to P2_1/c --depth 6"),
+      ("x-y,x,z+1/2; -y,-x,-z+1/2; -x,-y,-z", "--to P4_1 --index 256"),
+      ("-x+1/2,-y,z+1/2; -x,y+1/2,-z; -x,-y,-z", "--to Pmm2 --depth 6"),
+      ("-y,x,z; z,x,y; -x,-y,-z", "--to P4 --to-cell 2a,4b,8c"),
+    )
+    result = run_command("{options} --stats", input: input)
+    expect result.exit_code == 0
+    expect result.stdout.lines()[2..] == ["Chains found: 0"]
+    expect result.stderr == "closures: 0 computed, 0 reused, 0 bytes kept\n"
+  })
+}
+
 // No input leads to a rejected step, so this stands in for a main that has met one.
 fn main_after_rejection() -> u8 { report_rejection(:wrong_order) }
 
