@@ -1,5 +1,7 @@
 import ./chain { Rejection }
 import ./examples { Drawn, Example, closure_of }
+import ./exact { Matrix }
+import ./fingerprint
 import ./group_type { GroupType }
 import ./notation
 import ./search { FiniteGroup, listed }
@@ -132,4 +134,97 @@ test "the search doesn't go below a group whose cell has too few steps left to g
   Descent.new(top, :both(8, Int.max_value()), target)
     .walk(edit cache, Chain.starting_at(top), top.key(), _ => panic("nothing matches"))
   expect cache.computed == 0
+}
+
+// Returns the fewest steps to each type of subgroup, by going below one real group of each type.
+// The larger steps are for the mirror images of P6_1 and P4_132.
+fn steps_to_types(top: Closure) -> Map<GroupType, Int> {
+  catalog = Catalog.of(top.rotations())
+  var found = Map.of_pairs([(fingerprint.type_of(top, top.key()), 0)])
+  var pending = Deque<(Closure, Int)>()
+  pending.push_back((top, 0))
+  while pending.pop_front() is some((group, depth)) {
+    max_index = if point_group.crystal_class(group.rotations()) == "432" { 27 } else { 5 }
+    maximal.each_step(group, group.key(), catalog, max_index, none, step => {
+      subgroup = Closure.of(step.subgroup)
+      group_type = fingerprint.type_of(subgroup, step.subgroup)
+      if not found.has(group_type) {
+        found[group_type] = depth + 1
+        pending.push_back((subgroup, depth + 1))
+      }
+    })
+  }
+
+  found
+}
+
+// Chooses one of the types that the order of the group's point group doesn't rule out.
+fn choose_type(group: Closure, choice: Int, is_wanted: fn(GroupType) -> Bool) -> GroupType? {
+  types =
+    GroupType.all.filter(row => group.order() % fingerprint.order_of(row) == 0 and is_wanted(row))
+  if types.is_empty() { none } else { types[choice % types.size] }
+}
+
+// The small limits come first, so that a search fails the test before it can hang it.
+fn expect_no_search(group: Closure, target: Target) {
+  top = Frozen.of(group)
+  most = Int.max_value()
+  for limits in [Limits.index(48), :depth(most), :steps(most), :both(most, most), :unlimited] {
+    var cache = Cache.new(1 << 16)
+    Descent.new(top, limits, target)
+      .walk(edit cache, Chain.starting_at(top), top.key(), _ => panic("nothing matches"))
+    expect cache.computed == 0
+  }
+}
+
+test "nothing is searched for a type that no subgroup has, whatever the limits" (
+  first: GroupType,
+  choice: u16,
+) {
+  set_time_limit(120s)
+  group = closure_of(first.generators)
+  below = steps_to_types(group)
+  group_type = choose_type(group, choice, row => not below.has(row)) else return
+  expect_no_search(group, Target { group_type, lattice: none })
+}
+
+// Returns the class of a point group and of each of its subgroups.
+fn classes_within(rotations: [Matrix]) -> Set<Text> {
+  catalog = Catalog.of(rotations)
+  var classes = Set<Text>(), pending = List<List<Matrix>>()
+  classes.add(point_group.crystal_class(rotations))
+  pending.push(point_group.canonical_generators(rotations))
+  while pending.pop() is some(generators) {
+    for subgroup in catalog.maximal_subgroups(generators) {
+      classes.add(point_group.crystal_class(subgroup.rotations.keys()))
+      pending.push(subgroup.generators)
+    }
+  }
+
+  classes
+}
+
+test "nor for a class that the rotations that keep the target's lattice can't make up" (
+  first: GroupType,
+  extra: [u8; 3],
+  other: [u8; 3],
+  choice: u16,
+) {
+  set_time_limit(120s)
+  group = closure_of(first.generators)
+  var lattice = group.lattice.scaled(4)
+  for [x, y, z] in [extra, other] {
+    lattice = lattice.including(group.lattice.vector_at([x, y, z]))
+  }
+
+  classes = classes_within(
+    group.rotations()
+      .filter(rotation => lattice.basis.all(edge => lattice.has(exact.apply(rotation, edge))))
+  )
+  group_type = choose_type(
+    group,
+    choice,
+    row => not classes.has(point_group.crystal_class(closure_of(row.generators).rotations())),
+  ) else return
+  expect_no_search(group, Target { group_type, lattice })
 }
