@@ -1,0 +1,35 @@
+import ./closure { Closure }
+import ./examples { closure_of }
+import ./fingerprint
+import ./maximal
+import ./point_group { Catalog }
+
+// Returns the types of the maximal subgroups whose indexes are in a range.
+fn types_by_steps(row: GroupType, least: Int, most: Int) -> Set<GroupType> {
+  group = closure_of(row.generators)
+  var found = Set<GroupType>()
+  maximal.each_step(group, group.key(), Catalog.of(group.rotations()), most, none, step => {
+    if step.index >= least {
+      found.add(fingerprint.type_of(Closure.of(step.subgroup), step.subgroup))
+    }
+  })
+
+  found
+}
+
+// A cubic group's first step to its own type or its mirror image's may have index 27.
+fn wide_index(row: GroupType) -> Int {
+  if row.number >= 195 { 27 } else { 7 }
+}
+
+test "each type's row has the other types that its steps lead to" {
+  set_time_limit(120s)
+  row = each(GroupType.all)
+  expect Set.of(types_below(row))
+    == types_by_steps(row, 2, wide_index(row)).difference(Set.of([row]))
+}
+
+expect Distances.to(:pnma).from(:pm_3m) == 4
+expect Distances.to(:p65).from(:p6122) == 2
+expect Distances.to(:pmm2).from(:pnma) is none
+expect Distances.to(:p1).steps.size == 230
