@@ -30,6 +30,7 @@ None.
 - `--to-cell` is written and refused as `--cell` is, after any centering letter and colon. Its vectors are in the input's axes, whatever `--cell` is. A bad `--to` or `--to-cell` is refused before the generators are read, except for a lattice that has a translation that the first group lacks.
 - A match is a subgroup, other than the first group, that has the type and exactly the lattice that were asked for. A target only takes lines out of the tree, and the search goes on below a match.
 - With neither `--depth` nor `--index`, `--to` alone is a bad option, and `--to-cell` searches every depth and every index. No time goes on subgroups whose cell can no longer lead to the target's.
+- Whatever the limits, `Chains found: 0` comes within two seconds if no subgroup at any depth has the type, or if the group's rotations that keep the target's lattice can't make up the type's class.
 - `--distinct` changes only the remarks on repeated matches, and adds `Subgroups found: M` after the count of chains. A repeat has the very same cell and generators as an earlier line, so conjugates aren't repeats, and a chain that my limits leave out doesn't make one. With neither `--to` nor `--to-cell`, it's a bad option.
 - Whatever is remembered for `--distinct` counts toward `--memory`. It may at most double the time of three searches: Pm-3m to Pnma with the cell a+c,2b,-a+c or 2a,2b,2c, and Fm-3m to P2_1/c with the cell a,b,c.
 - Conjugate subgroups each get a line, and a subgroup that several chains reach is shown and descended under each of them.

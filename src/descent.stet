@@ -10,6 +10,7 @@ import ./maximal
 import ./point_group { Catalog }
 import ./step { Step }
 import ./target { Target }
+import ./type_graph { Distances }
 
 // A space group has infinitely many maximal subgroups, but above this index they're all isomorphic
 // to it.
@@ -181,6 +182,7 @@ pub type Descent {
   target: Target?,
   finds_repeats: Bool,
   catalog: Catalog,
+  is_hopeless: Bool,  // whether symmetry rules the target out, whatever the limits
   primes: List<Int>,  // those whose k steps are counted ahead, to see if they fit in the depth
 }
 
@@ -190,13 +192,26 @@ pub fn Descent.new(
   target: Target? = none,
   finds_repeats: Bool = false,
 ) -> Descent {
-  primes = if limits.steps_left(0) is not none and target?.lattice is some(lattice) {
+  is_hopeless = target is some(sought)
+    and sought.group_type is some(wanted)
+    and Distances.to(wanted).from(sought.enclosing_type(group)) is none
+
+  primes = if not is_hopeless
+      and limits.steps_left(0) is not none
+      and target?.lattice is some(lattice) {
     distance.primes_between(group.lattice, lattice, limits.max_step_index(0, 1))
   } else {
     [2, 3]  // Most steps are by these, and a prime that's left out only makes the count too low.
   }
 
-  Descent { limits, target, finds_repeats, catalog: Catalog.of(group.rotations()), primes }
+  Descent {
+    limits,
+    target,
+    finds_repeats,
+    catalog: Catalog.of(group.rotations()),
+    is_hopeless,
+    primes,
+  }
 }
 
 // Visits each subgroup below the end of the chain, before its own subgroups. `key` is the canonical
@@ -208,7 +223,7 @@ pub fn Descent.walk<E>(
   key: Generators,
   visit: fn(Node) fails E,
 ) {
-  @walk_below(edit cache, none, chain, key, visit)
+  if not @is_hopeless { @walk_below(edit cache, none, chain, key, visit) }
 }
 
 fn Descent.walk_below<E>(

@@ -842,6 +842,23 @@ test "a target that symmetry rules out has no chains, and nothing is searched" w
   })
 }
 
+test "a cell's rotations are found however large and oblique it is" with scenarios {
+  with_tool(() => {
+    result = run_command("p41.txt --to P4_1 --to-cell 1000000000000a,999999999a+b,c")
+    expect result.exit_code == 0
+    expect result.stdout.lines()[2..] == ["Chains found: 0"]
+  })
+}
+
+test "ruling a type out doesn't overflow where the first group didn't" with scenarios {
+  with_tool(() => {
+    edge = 6702914034373864657
+    result = run_command("--cell {edge}a,{edge}b,{edge}c --to I4cm -d 1", input: "-y-1,x-1,z-1")
+    expect result.exit_code == 0
+    expect result.stdout.lines()[2..] == ["Chains found: 0"]
+  })
+}
+
 // No input leads to a rejected step, so this stands in for a main that has met one.
 fn main_after_rejection() -> u8 { report_rejection(:wrong_order) }
 

@@ -47,6 +47,7 @@ fn total_along(axis: Int, group: Closure) -> big.Integer {
 fn rewritten(operation: Operation, group: Closure, total: WideVector) -> Operation {
   images = group.lattice.basis.map(
     vector => coordinates(group.lattice, image(operation.rotation, widened(vector)))
+      else panic("a group's rotations keep its lattice")
   )
 
   var shift = image(operation.rotation, total)
@@ -56,7 +57,7 @@ fn rewritten(operation: Operation, group: Closure, total: WideVector) -> Operati
 
   Operation {
     rotation: exact.transpose([images[0], images[1], images[2]]),
-    translation: coordinates(group.lattice, shift),
+    translation: coordinates(group.lattice, shift) else panic("a translation is in whole nths"),
   }
 }
 
@@ -81,14 +82,17 @@ fn wide_dot(row: Vector, vector: WideVector) -> big.Integer {
   sum
 }
 
-// Returns the residues of a lattice vector's coordinates, in the lattice's triangular basis.
-fn coordinates(lattice: Lattice, take vector: WideVector) -> Vector {
+// Returns the residues of a vector's coordinates in the lattice's triangular basis, or none if it
+// isn't in the lattice.
+fn coordinates(lattice: Lattice, take vector: WideVector) -> Vector? {
   var rest = vector, residues = exact.zero
   for axis in reverse 0..3 {
     if rest[axis].is_zero() { continue }
 
     edge = lattice.basis[axis]
-    count = divided(rest[axis], edge[axis]).quotient
+    big.Division { quotient: count, remainder } = divided(rest[axis], edge[axis])
+    if not remainder.is_zero() { return none }
+
     for earlier in 0..axis {
       rest[earlier] = rest[earlier].sub(count.mul_int(edge[earlier]))
     }
@@ -97,6 +101,11 @@ fn coordinates(lattice: Lattice, take vector: WideVector) -> Vector {
   }
 
   residues
+}
+
+// Returns whether the rotation takes the lattice to itself.
+pub fn keeps(rotation: Matrix, lattice: Lattice) -> Bool {
+  lattice.basis.all(vector => coordinates(lattice, image(rotation, widened(vector))) is not none)
 }
 
 fn divided(number: big.Integer, divisor: Int) -> big.Division {

@@ -2,10 +2,13 @@
 part proofs/target
 
 import ./closure { Closure, Generators }
+import ./exact
 import ./fingerprint
 import ./group_type { GroupType }
 import ./lattice { Lattice }
 import ./notation { CenteredCell }
+import ./point_group
+import ./residues
 
 // What the user asked for, which may be nothing. `distinct` asks for repeated matches to be marked.
 pub data Request {
@@ -40,6 +43,21 @@ pub fn Request.target(self, top: Closure, denominator: Int) -> Target? {
 pub fn Target.is_met_by(self, group: Closure, key: Generators) -> Bool {
   (@lattice is none or @lattice == group.lattice)
     and (@group_type is none or @group_type == fingerprint.type_of(group, key))
+}
+
+// A match's rotations keep its lattice. So it's inside the subgroup that has just those of the
+// group's rotations that keep the target's, and this returns that subgroup's type.
+pub fn Target.enclosing_type(self, group: Closure) -> GroupType {
+  lattice = @lattice else group.lattice
+  rotations = group.rotations().filter(rotation => residues.keeps(rotation, lattice))
+  key = group.generators_over(point_group.canonical_generators(rotations))
+
+  // The whole group encloses a match too, and looking ahead mustn't cost the user an answer.
+  subgroup = Closure.of(key) catch exact.Overflow(_) {
+    return fingerprint.type_of(group, group.key())
+  }
+
+  fingerprint.type_of(subgroup, key)
 }
 
 // Takes a group's point-group order, and returns the largest that a match below it could have.

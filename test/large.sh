@@ -71,3 +71,20 @@ echo '-y,x,z; z,x,y; -x,-y,-z; x,y+1/2,z+1/2' > fm-3m
 test "$(tail -n 2 zirconia)" = "$(printf 'Chains found: 1932\nSubgroups found: 18')"
 sed -n 's/.*  cell \(.*\)  # match.*/\1/p' zirconia | awk '!shown[$0]++' > firsts
 sed -n 's/.*  cell \(.*\)  # match$/\1/p' zirconia | cmp - firsts
+
+# Takes a time limit in seconds, a count of chains, generators and options.
+expect_chains() {
+  seconds=$1
+  count=$2
+  echo "$3" > group
+  shift 3
+  timeout "$seconds" "$PROGRAM" group "$@" > chains
+  test "$(tail -n 1 chains)" = "Chains found: $count"
+}
+
+# A target that symmetry rules out is answered at once.
+expect_chains 2 0 'x-y,x,z+1/3; -y,-x,-z+2/3' --to P2_1/c --depth 6
+expect_chains 2 0 'x-y,x,z+1/2; -y,-x,-z+1/2; -x,-y,-z' --to P4_1 --index 256
+expect_chains 2 0 '-x+1/2,-y,z+1/2; -x,y+1/2,-z; -x,-y,-z' --to Pmm2 --depth 6
+expect_chains 2 0 "$(cat pm-3m)" --to P4 --to-cell 2a,4b,8c
+expect_chains 2 0 'x,y,z' --to P-1 --to-cell a,b,9223372036854775783c --depth 2
