@@ -859,6 +859,45 @@ test "ruling a type out doesn't overflow where the first group didn't" with scen
   })
 }
 
+test "a generous index adds nothing where the depth leaves no room for a large step"
+    with scenarios {
+  with_tool(() => {
+    (input, options, index, count) = each(
+      ("-y,x,z; z,x,y; -x,-y,-z", "--to Pnma --depth 4", 1000, 120),
+      ("-x,-y,-z", "--to P1 --depth 1", 500, 1),
+      ("-x,y+1/2,-z+1/2; -x,-y,-z", "--to P1 --depth 2", 1000, 3),
+    )
+    lines = run_command("{options} --index {index}", input: input).stdout.lines()
+    expect lines.last() == "Chains found: {count}"
+    expect lines[1..] == run_command(options, input: input).stdout.lines()[1..]
+  })
+}
+
+test "a chain may go through a mirror image, by a step of index 5" with scenarios {
+  with_tool(() => {
+    tree = """
+      Maximal subgroups to depth 2 and total index 10, on chains to type P6_5 (170)
+      class 622    type P6_122 (178)  cell a,b,c  generators y,-x+y,z+5/6; -x,-x+y,-z+2/3
+      ├─ t index 2  total 2  class 6      type P6_1 (169)  basis a,b,c  cell a,b,c  generators y,-x+y,z+5/6
+      │  └─ k index 5  total 10  class 6      type P6_5 (170)  basis a,b,5c  cell a,b,5c  generators y,-x+y,z+5/6  # match
+      ├─ k index 5  total 5  class 622    type P6_522 (179)  basis a,b,5c  cell a,b,5c  generators y,-x+y,z+5/6; -x,-x+y,-z+2/3
+      │  └─ t index 2  total 10  class 6      type P6_5 (170)  basis a,b,c  cell a,b,5c  generators y,-x+y,z+5/6  # match
+      ├─ k index 5  total 5  class 622    type P6_522 (179)  basis a,b,5c  cell a,b,5c  generators y,-x+y,z+5/6; -x,-x+y,-z+5/3
+      │  └─ t index 2  total 10  class 6      type P6_5 (170)  basis a,b,c  cell a,b,5c  generators y,-x+y,z+5/6  # match
+      ├─ k index 5  total 5  class 622    type P6_522 (179)  basis a,b,5c  cell a,b,5c  generators y,-x+y,z+5/6; -x,-x+y,-z+8/3
+      │  └─ t index 2  total 10  class 6      type P6_5 (170)  basis a,b,c  cell a,b,5c  generators y,-x+y,z+5/6  # match
+      ├─ k index 5  total 5  class 622    type P6_522 (179)  basis a,b,5c  cell a,b,5c  generators y,-x+y,z+5/6; -x,-x+y,-z+11/3
+      │  └─ t index 2  total 10  class 6      type P6_5 (170)  basis a,b,c  cell a,b,5c  generators y,-x+y,z+5/6  # match
+      └─ k index 5  total 5  class 622    type P6_522 (179)  basis a,b,5c  cell a,b,5c  generators y,-x+y,z+5/6; -x,-x+y,-z+14/3
+         └─ t index 2  total 10  class 6      type P6_5 (170)  basis a,b,c  cell a,b,5c  generators y,-x+y,z+5/6  # match
+      Chains found: 6
+
+      """
+    expect run_command("--to P6_5 -d 2 -i 10", input: "x-y,x,z+1/6; -y,-x,-z+5/6\n")
+      == CommandResult { stdout: tree }
+  })
+}
+
 // No input leads to a rejected step, so this stands in for a main that has met one.
 fn main_after_rejection() -> u8 { report_rejection(:wrong_order) }
 
