@@ -7,9 +7,9 @@ import ./notation
 import ./search { FiniteGroup, listed }
 
 // Lists the step indexes of every chain, in the order that they're visited.
-fn chains_from(group: Closure, limits: Limits) -> List<List<Int>> {
+fn chains_from(group: Closure, limits: Limits, target: Target? = none) -> List<List<Int>> {
   var chains = List<List<Int>>(), cache = Cache.new(1 << 20)
-  Descent.new(group, limits).walk(
+  Descent.new(group, limits, target).walk(
     edit cache,
     Chain.starting_at(Frozen.of(group)),
     group.key(),
@@ -228,3 +228,30 @@ test "nor for a class that the rotations that keep the target's lattice can't ma
   ) else return
   expect_no_search(group, Target { group_type, lattice })
 }
+
+// Every group has endless large steps, so a search that tried them would never end. They could only
+// help to reach one of an enantiomorphic pair.
+test "with no step to spare, any index gives the same chains as a depth alone" (
+  first: GroupType,
+  choice: u16,
+) {
+  set_time_limit(120s)
+  group = closure_of(first.generators)
+  below = steps_to_types(group)
+  group_type = choose_type(
+    group,
+    choice,
+    row => below.get(row) is some(1..=3) and not enantiomorphic.has(row.number),
+  ) else return
+
+  depth = below.get(group_type) else panic("it was chosen from these")
+  target = Target { group_type, lattice: none }
+  chains = chains_from(group, :depth(depth), target)
+  expect not chains.is_empty()
+  expect chains_from(group, :both(depth, Int.max_value()), target) == chains
+}
+
+const enantiomorphic = [
+  76, 78, 91, 92, 95, 96, 144, 145, 151, 152, 153, 154, 169, 170, 171, 172, 178, 179, 180, 181, 212,
+  213,
+]
