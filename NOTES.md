@@ -13,7 +13,7 @@ None.
 7. Any line's cell and generators, given back as input, give that very subgroup with no warning: the same class, type, cell and generators, and the same maximal subgroups, in the same order and with the same bases.
 8. Whether I'm warned depends only on the group and the given cell, and never on how the generators were listed.
 9. A group's type never depends on its generators, its origin or its choice of right-handed axes. A mirror image has the same type, except in the eleven enantiomorphic pairs, where it has the other.
-10. A target shows every chain to a match within my limits, once, and no line that's off those chains, whatever the memory limit.
+10. A target shows every chain to a match within my limits, once, and no line that's off those chains, whatever the memory limit. That includes chains through a mirror image's type.
 11. With `--distinct`, of all the lines that show one matching subgroup, the first ends in `# match` and the others in `# match again`, whatever the memory limit.
 12. With `--to-cell` and no `--index`, `--depth N` shows just those chains of the unlimited search that have at most N steps.
 
@@ -31,6 +31,7 @@ None.
 - A match is a subgroup, other than the first group, that has the type and exactly the lattice that were asked for. A target only takes lines out of the tree, and the search goes on below a match.
 - With neither `--depth` nor `--index`, `--to` alone is a bad option, and `--to-cell` searches every depth and every index. No time goes on subgroups whose cell can no longer lead to the target's.
 - Whatever the limits, `Chains found: 0` comes within two seconds if no subgroup at any depth has the type, or if the group's rotations that keep the target's lattice can't make up the type's class.
+- A step of index 5 or more leads to its parent's type or its mirror image's. Where that leaves too few steps to reach the target, raising `--index` adds no time.
 - `--distinct` changes only the remarks on repeated matches, and adds `Subgroups found: M` after the count of chains. A repeat has the very same cell and generators as an earlier line, so conjugates aren't repeats, and a chain that my limits leave out doesn't make one. With neither `--to` nor `--to-cell`, it's a bad option.
 - Whatever is remembered for `--distinct` counts toward `--memory`. It may at most double the time of three searches: Pm-3m to Pnma with the cell a+c,2b,-a+c or 2a,2b,2c, and Fm-3m to P2_1/c with the cell a,b,c.
 - Conjugate subgroups each get a line, and a subgroup that several chains reach is shown and descended under each of them.

@@ -5,6 +5,8 @@ import ./chain { Chain }
 import ./closure { Closure, Generators }
 import ./distance
 import ./exact
+import ./fingerprint
+import ./group_type { GroupType }
 import ./lattice { Lattice }
 import ./maximal
 import ./point_group { Catalog }
@@ -168,6 +170,7 @@ proof fn small_growth_is_allowed(limits: Limits, depth: Int, index: Int, steps: 
 pub data Node {
   step: read Step,
   chain: read Chain,
+  group_type: GroupType,
   is_last_child: Bool,
   is_match: Bool,
   is_repeat: Bool,
@@ -182,8 +185,9 @@ pub type Descent {
   target: Target?,
   finds_repeats: Bool,
   catalog: Catalog,
-  is_hopeless: Bool,  // whether symmetry rules the target out, whatever the limits
-  primes: List<Int>,  // those whose k steps are counted ahead, to see if they fit in the depth
+  distances: Distances?,  // to the target's type
+  is_hopeless: Bool,      // whether symmetry rules the target out, whatever the limits
+  primes: List<Int>,      // those whose k steps are counted ahead, to see if they fit in the depth
 }
 
 pub fn Descent.new(
@@ -192,9 +196,10 @@ pub fn Descent.new(
   target: Target? = none,
   finds_repeats: Bool = false,
 ) -> Descent {
+  distances = target?.group_type.map(wanted => Distances.to(wanted))
   is_hopeless = target is some(sought)
-    and sought.group_type is some(wanted)
-    and Distances.to(wanted).from(sought.enclosing_type(group)) is none
+    and distances is some(known)
+    and known.from(sought.enclosing_type(group)) is none
 
   primes = if not is_hopeless
       and limits.steps_left(0) is not none
@@ -209,6 +214,7 @@ pub fn Descent.new(
     target,
     finds_repeats,
     catalog: Catalog.of(group.rotations()),
+    distances,
     is_hopeless,
     primes,
   }
@@ -223,7 +229,8 @@ pub fn Descent.walk<E>(
   key: Generators,
   visit: fn(Node) fails E,
 ) {
-  if not @is_hopeless { @walk_below(edit cache, none, chain, key, visit) }
+  if @is_hopeless { return }
+  @walk_below(edit cache, none, chain, key, fingerprint.type_of(chain.last, key), visit)
 }
 
 fn Descent.walk_below<E>(
@@ -232,13 +239,14 @@ fn Descent.walk_below<E>(
   above: read Fork?,
   chain: Chain,
   key: Generators,
+  group_type: GroupType,
   visit: fn(Node) fails E,
 ) {
   if not @may_reach_target(chain.last.order(), key.lattice, chain.depth(), chain.index) { return }
 
   // Each step waits until the next one is found, which shows that it isn't the last.
   var waiting: Step? = none
-  @each_step(chain, key, step => {
+  @each_step(chain, key, group_type, step => {
     if @target is not none and not @leads_to_match(edit cache, chain, step) { return }
     if replace(edit waiting, step) is some(earlier) {
       @descend(edit cache, Fork { chain, key, taken: earlier, above }, false, visit)
@@ -259,27 +267,51 @@ fn Descent.descend<E>(
 ) {
   step = fork.taken
   longer = fork.chain.extended(step, cache.closure_of(step.subgroup))
-  is_match = @is_match(longer.last, step.subgroup)
+  group_type = fingerprint.type_of(longer.last, step.subgroup)
+  is_match = @is_match(longer.last, group_type)
   is_repeat = is_match and @finds_repeats and @was_reached(edit cache, fork, Goal {
     key: step.subgroup,
     order: longer.last.order(),
     index: longer.index,
   })
 
-  visit(Node { step, chain: longer, is_last_child, is_match, is_repeat })
+  visit(Node { step, chain: longer, group_type, is_last_child, is_match, is_repeat })
 
-  @walk_below(edit cache, fork, longer, step.subgroup, visit)
+  @walk_below(edit cache, fork, longer, step.subgroup, group_type, visit)
 }
 
-fn Descent.each_step<E>(self, chain: Chain, key: Generators, visit: fn(Step) fails E) {
+fn Descent.each_step<E>(
+  self,
+  chain: Chain,
+  key: Generators,
+  group_type: GroupType?,
+  visit: fn(Step) fails E,
+) {
   if @target is some(target)
       and target.lattice is some(lattice)
       and not @has_steps_for(chain, target.final_order(chain.last.order()), lattice) {
     return
   }
 
-  max_index = @limits.max_step_index(chain.depth(), chain.index)
+  max_index = @max_useful_index(chain, group_type)
   maximal.each_step(chain.last, key, @catalog, max_index, @target?.lattice, visit)
+}
+
+// Returns the largest index of a next step that's within the limits, and leaves enough steps to
+// reach the target's type. It's 1 if the chain has to end.
+fn Descent.max_useful_index(self, chain: Chain, group_type: GroupType?) -> Int {
+  allowed = @limits.max_step_index(chain.depth(), chain.index)
+  left = @limits.steps_left(chain.depth()) else return allowed
+  distances = @distances else return allowed
+  own = group_type else return allowed
+  if not distances.is_within(own, left) { return 1 }
+
+  // A larger step leads to the same type or its mirror image's, with one step fewer to go.
+  if distances.is_within(own, left - 1) or distances.is_within(own.mirror_image(), left - 1) {
+    allowed
+  } else {
+    min(allowed, usual_step_index)
+  }
 }
 
 // Returns false only if the depth leaves the chain too few steps to reach a subgroup that has this
@@ -295,8 +327,22 @@ fn Descent.may_reach_target(self, order: Int, lattice: Lattice, depth: Int, inde
   target.may_be_in(order, lattice, @limits.max_growth(depth, index))
 }
 
-fn Descent.is_match(self, group: Closure, key: Generators) -> Bool {
-  @target is some(target) and target.is_met_by(group, key)
+fn Descent.is_match(self, group: Closure, group_type: GroupType?) -> Bool {
+  @target is some(target) and target.is_met_by(group.lattice, group_type)
+}
+
+// Naming a type is slow, so looking ahead only does it where that could tell a match, or show that
+// the depth leaves no room for a large step.
+fn Descent.type_if_needed(self, chain: Chain, key: Generators) -> GroupType? {
+  target = try @target
+  if target.group_type is none { return none }
+
+  if target.lattice is some(final) and final != key.lattice {
+    has_depth = @limits.steps_left(chain.depth()) is not none
+    if not has_depth or distance.only_doubles(key.lattice, final) { return none }
+  }
+
+  fingerprint.type_of(chain.last, key)
 }
 
 data MatchFound {}
@@ -310,9 +356,10 @@ fn Descent.leads_to_match(self, edit cache: Cache, chain: Chain, step: Step) -> 
   if not @may_reach_target(order, step.subgroup.lattice, chain.depth() + 1, index) { return false }
 
   longer = chain.extended(step, cache.closure_of(step.subgroup))
-  if @is_match(longer.last, step.subgroup) { return true }
+  group_type = @type_if_needed(longer, step.subgroup)
+  if @is_match(longer.last, group_type) { return true }
 
-  @each_step(longer, step.subgroup, next => {
+  @each_step(longer, step.subgroup, group_type, next => {
     if @leads_to_match(edit cache, longer, next) { fail MatchFound {} }
   }) catch MatchFound(_) {
     return true

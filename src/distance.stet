@@ -32,6 +32,11 @@ pub fn fewest_steps(group: Closure, final_order: Int, final: Lattice, primes: [I
   })
 }
 
+// Returns whether the cell grows by a power of 2, in which case no step's index is above 4.
+pub fn only_doubles(lattice: Lattice, final: Lattice) -> Bool {
+  edge_factors(lattice, final).all(factor => (factor & (factor - 1)) == 0)
+}
+
 // How many edges one k step can multiply by the prime, in any group of the family or below one.
 // Edges only have to grow together where a rotation turns one into another.
 table most_edges(family: Family, prime: Int) -> Int {

@@ -238,6 +238,29 @@ pub table GroupType | number: Int | symbol: Str  | generators: Str {
 // Returns the symbol and the number, as in "P2_1/c (14)".
 pub fn GroupType.title(self) -> Text { "{@symbol} ({@number})" }
 
+const enantiomorphic_pairs: List<(GroupType, GroupType)> = [
+  (:p41, :p43),
+  (:p4122, :p4322),
+  (:p41212, :p43212),
+  (:p31, :p32),
+  (:p3112, :p3212),
+  (:p3121, :p3221),
+  (:p61, :p65),
+  (:p62, :p64),
+  (:p6122, :p6522),
+  (:p6222, :p6422),
+  (:p4332, :p4132),
+]
+
+pub fn GroupType.mirror_image(self) -> GroupType {
+  for (left, right) in enantiomorphic_pairs {
+    if self == left { return right }
+    if self == right { return left }
+  }
+
+  self
+}
+
 // Returns the type that has this number or symbol, ignoring case, spaces and underscores.
 pub fn GroupType.named(name: Str) -> GroupType? {
   wanted = bare(name)

@@ -1,7 +1,7 @@
 // What a search is looking for.
 part proofs/target
 
-import ./closure { Closure, Generators }
+import ./closure { Closure }
 import ./exact
 import ./fingerprint
 import ./group_type { GroupType }
@@ -39,10 +39,9 @@ pub fn Request.target(self, top: Closure, denominator: Int) -> Target? {
   Target { group_type: @group_type, lattice }
 }
 
-// `key` is the group's canonical generators.
-pub fn Target.is_met_by(self, group: Closure, key: Generators) -> Bool {
-  (@lattice is none or @lattice == group.lattice)
-    and (@group_type is none or @group_type == fingerprint.type_of(group, key))
+// Takes a group's lattice and type. The type may be left out where it can't change the answer.
+pub fn Target.is_met_by(self, lattice: Lattice, group_type: GroupType?) -> Bool {
+  (@lattice is none or @lattice == lattice) and (@group_type is none or @group_type == group_type)
 }
 
 // A match's rotations keep its lattice. So it's inside the subgroup that has just those of the

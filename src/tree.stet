@@ -5,6 +5,7 @@ import ./chain { Chain }
 import ./closure { Closure, Generators }
 import ./descent { Descent, Limits, Node }
 import ./fingerprint
+import ./group_type { GroupType }
 import ./notation { Input }
 import ./point_group
 import ./target { Request, Target }
@@ -28,7 +29,9 @@ pub fn draw<E>(
     heading(limits)
       + if target is some(sought) { target_text(sought, input.denominator) } else { "" }
   )
-  print("{class_text(top)}  {type_text(top, key)}  {group_text(key, input.denominator)}")
+  print(
+    "{class_text(top)}  {type_text(fingerprint.type_of(top, key))}  {group_text(key, input.denominator)}"
+  )
 
   var margin = List<Text>(), matches = 0, repeats = 0
   search.walk(edit cache, Chain.starting_at(top), key, node => {
@@ -69,7 +72,7 @@ fn heading(limits: Limits) -> Text {
 
 fn target_text(target: Target, denominator: Int) -> Text {
   var parts = List<Text>()
-  if target.group_type is some(wanted) { parts.push("type {wanted.title()}") }
+  if target.group_type is some(wanted) { parts.push(type_text(wanted)) }
   if target.lattice is some(lattice) {
     parts.push("cell {notation.basis_text(lattice.basis, denominator)}")
   }
@@ -82,7 +85,7 @@ fn node_text(node: Node, denominator: Int) -> Text {
     "{node.step.kind.letter} index {node.step.index}",
     "total {node.chain.index}",
     class_text(node.chain.last),
-    type_text(node.chain.last, node.step.subgroup),
+    type_text(node.group_type),
     "basis {notation.basis_text(node.chain.last_basis)}",
     group_text(node.step.subgroup, denominator),
   ]
@@ -94,9 +97,7 @@ fn class_text(group: Closure) -> Text {
   "class {point_group.crystal_class(group.rotations()).pad_end("4/mmm".size)}"
 }
 
-fn type_text(group: Closure, key: Generators) -> Text {
-  "type {fingerprint.type_of(group, key).title()}"
-}
+fn type_text(group_type: GroupType) -> Text { "type {group_type.title()}" }
 
 fn group_text(key: Generators, denominator: Int) -> Text {
   triplets = key.operations.map(operation => notation.operation_text(operation, denominator))

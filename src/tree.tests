@@ -1,6 +1,5 @@
 import ./exact { Matrix }
 import ./examples { Drawn, Example }
-import ./group_type { GroupType }
 
 // Returns how many lines are drawn, or none if the input is refused.
 fn line_count(text: Str) -> Int? {
@@ -443,4 +442,15 @@ test "so it does where the steps are of index 5, 7, 9 and 27" {
   )
   request = Request { cell: notation.parse_centered_cell(cell) }
   expect_shallow_chains(text, request, each(1..=4), 1 << 20)
+}
+
+test "no chain is lost that goes through a mirror image's type" {
+  set_time_limit(120s)
+  first = each(GroupType.all.filter(row => row.mirror_image() != row))
+  limits: Limits = if first.number >= 195 { :both(2, 54) } else { :both(2, 15) }
+  lines = lines_of(first.generators, limits)
+  for group_type in Set.of(lines.map(line => line.group_type())) {
+    expect drawing(first.generators, "a,b,c", limits, Request { group_type })[2..]
+      == pruned(lines, line => line.column("type") == group_type.symbol)
+  }
 }

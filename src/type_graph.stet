@@ -39,6 +39,10 @@ fn steps_to(wanted: GroupType, graph: Map<GroupType, List<GroupType>>) -> Map<Gr
 // Returns none if no subgroup at any depth has the wanted type.
 pub fn Distances.from(self, group_type: GroupType) -> Int? { @steps.get(group_type) }
 
+pub fn Distances.is_within(self, group_type: GroupType, max_steps: Int) -> Bool {
+  @from(group_type) is some(steps) and steps <= max_steps
+}
+
 // The types of a group's maximal subgroups, of any index, other than its own. Working these out
 // takes most of a second, so they're written here, and a test compares them with the steps.
 table types_below(parent: GroupType) -> List<GroupType> {

@@ -29,6 +29,13 @@ test "each type's row has the other types that its steps lead to" {
     == types_by_steps(row, 2, wide_index(row)).difference(Set.of([row]))
 }
 
+test "the steps of index 5 or more lead to just the same type and its mirror image's" {
+  set_time_limit(120s)
+  row = each(GroupType.all)
+  expect types_by_steps(row, 5, if row.number >= 195 { 125 } else { 13 })
+    == Set.of([row, row.mirror_image()])
+}
+
 expect Distances.to(:pnma).from(:pm_3m) == 4
 expect Distances.to(:p65).from(:p6122) == 2
 expect Distances.to(:pmm2).from(:pnma) is none

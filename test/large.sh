@@ -88,3 +88,10 @@ expect_chains 2 0 'x-y,x,z+1/2; -y,-x,-z+1/2; -x,-y,-z' --to P4_1 --index 256
 expect_chains 2 0 '-x+1/2,-y,z+1/2; -x,y+1/2,-z; -x,-y,-z' --to Pmm2 --depth 6
 expect_chains 2 0 "$(cat pm-3m)" --to P4 --to-cell 2a,4b,8c
 expect_chains 2 0 'x,y,z' --to P-1 --to-cell a,b,9223372036854775783c --depth 2
+
+# So is a short search with a generous index.
+expect_chains 5 120 "$(cat pm-3m)" --to Pnma --depth 4 --index 1000
+expect_chains 5 120 "$(cat pm-3m)" --to Pnma --depth 4 --index 9223372036854775807
+expect_chains 5 0 "$(cat pm-3m)" --to Pnma --depth 4 --to-cell 101a+101c,202b,-101a+101c
+expect_chains 5 1 '-x,-y,-z' --to P1 --depth 1 --index 500
+expect_chains 5 3 '-x,y+1/2,-z+1/2; -x,-y,-z' --to P1 --depth 2 --index 1000
