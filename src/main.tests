@@ -898,6 +898,15 @@ test "a chain may go through a mirror image, by a step of index 5" with scenario
   })
 }
 
+test "an underscore in the wrong place is refused as Pbnm is" with scenarios {
+  with_tool(() => {
+    quartz = "x-y,x,z+1/3; -y,-x,-z+2/3\n"
+    expect run_command("--to {each("P3_12", "P6_22", "15_2")} --depth 2", input: quartz)
+      == run_command("--to Pbnm --depth 2", input: quartz)
+    expect run_command("--to P3_121 --depth 2", input: quartz).stdout.ends_with("Chains found: 6\n")
+  })
+}
+
 // No input leads to a rejected step, so this stands in for a main that has met one.
 fn main_after_rejection() -> u8 { report_rejection(:wrong_order) }
 
