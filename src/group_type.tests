@@ -208,6 +208,24 @@ test "each type is found by its number, and by its symbol however that's spaced"
   }
 }
 
+// Returns the symbol with each choice of its underscores left out.
+fn spellings(symbol: Str) -> List<Text> {
+  (start, some(rest)) = symbol.cut('_') else return [symbol]
+  spellings(rest).flat_map(end => ["{start}{end}", "{start}_{end}"])
+}
+
+test "a name with one more underscore, anywhere, is the same type's or is refused" {
+  row = each(GroupType.all)
+  accepted = spellings(row.symbol) + ["{row.number}"]
+  for name in accepted {
+    expect GroupType.named(name) == row
+    for at in 0..=name.size {
+      longer = "{name[..at]}_{name[at..]}"
+      expect GroupType.named(longer) == if accepted.has(longer) { some(row) } else { none }
+    }
+  }
+}
+
 expect GroupType.named(each("P 21/c", "p2_1/C", " 1 4", "014")) == :p21_c
 
 expect GroupType.named(
