@@ -26,7 +26,7 @@ None.
 - A cell that isn't three vectors, has a decimal, a zero denominator or a term with none of a, b and c, or has no volume, is a bad option, and is refused before the generators are read. One whose numbers outgrow 64 bits ends the run as any overflow does, with exit code 1.
 - I'm warned unless the group's translations inside the given cell are none, or just those of A, B, C, I, F, R obverse or R reverse. They're taken as fractions of the three vectors as I wrote them, so another basis of the same lattice can change the warning. A warning never changes the tree or the exit code.
 - A type is the International Tables' number and short symbol for the standard setting, with an e in Aem2, Aea2, Cmce, Cmme and Ccce. The input's axes count as right-handed, whatever the hand of `--cell`.
-- `--to` takes a type's number or that symbol, ignoring case, spaces and underscores. Anything else is a bad option, including Pbnm, the older Cmca and a full symbol.
+- `--to` takes a type's number or that symbol, ignoring case and spaces. Any of the symbol's underscores may be left out. Anything else is a bad option, including Pbnm, the older Cmca, a full symbol, and an underscore that's in another place or in a number.
 - `--to-cell` is written and refused as `--cell` is, after any centering letter and colon. Its vectors are in the input's axes, whatever `--cell` is. A bad `--to` or `--to-cell` is refused before the generators are read, except for a lattice that has a translation that the first group lacks.
 - A match is a subgroup, other than the first group, that has the type and exactly the lattice that were asked for. A target only takes lines out of the tree, and the search goes on below a match.
 - With neither `--depth` nor `--index`, `--to` alone is a bad option, and `--to-cell` searches every depth and every index. No time goes on subgroups whose cell can no longer lead to the target's.

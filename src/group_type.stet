@@ -261,12 +261,22 @@ pub fn GroupType.mirror_image(self) -> GroupType {
   self
 }
 
-// Returns the type that has this number or symbol, ignoring case, spaces and underscores.
+// Returns the type that has this number or symbol, ignoring case and spaces.
 pub fn GroupType.named(name: Str) -> GroupType? {
-  wanted = bare(name)
+  wanted = name.words().list().join("").lower_ascii()
   number = wanted.parse_digits(10)
-  found = try GroupType.all.first_where(row => number == row.number or wanted == bare(row.symbol))
+  found = try GroupType.all.first_where(
+    row => number == row.number or spells(wanted, row.symbol.lower_ascii())
+  )
   found
 }
 
-fn bare(name: Str) -> Text { name.words().list().join("").replace("_", "").lower_ascii() }
+// Returns whether the name is the symbol, with any of its underscores left out.
+fn spells(name: Str, symbol: Str) -> Bool {
+  var at = 0
+  for byte in symbol.bytes {
+    if name.get(at) == byte { at += 1 } else if byte != '_' { return false }
+  }
+
+  at == name.size
+}
