@@ -39,5 +39,5 @@ None.
 - Generators may use capitals and spaces. Decimals are refused, since 0.333 isn't 1/3, and so is an input with no generators.
 - Any of Unicode's line breaks ends a line and its comment, including a lone CR. A semicolon doesn't end a comment.
 - The input's axes have to be ones in which every rotation is an integer matrix, as they are in all the standard settings.
-- Lines are printed as they're found. An overflow or a rejected step ends the run, and leaves the tree unfinished, with no count of chains or of subgroups.
+- Lines are printed as they're found. With `--to` or `--to-cell`, each reaches a file or a pipe as soon as a terminal would show it. An overflow or a rejected step ends the run, and leaves the tree unfinished, with no count of chains or of subgroups.
 - The units of `--memory` are powers of 1,024. The limit covers the kept closures, their keys and the gaps that dropped ones leave, and not the rest of the program. Two thirds of it are allowed for those gaps, so `--stats` reports at most a third as kept. With 0, nothing is kept.

@@ -118,9 +118,14 @@ fn run(options: Options) {
   request = options.request()
   input = read_generators(options.file, cell)
   var cache = Cache.new(options.memory.bytes)
-  io.with_stdout(
-    add => tree.draw(input, options.limits(), request, edit cache, warn, line => add("{line}\n"))
-  )
+  has_target = options.to is not none or options.to_cell is not none
+  io.with_stdout(add => tree.draw(input, options.limits(), request, edit cache, warn, line => {
+    add("{line}\n")
+
+    // A search's next line may be minutes away. If this one is lost, `with_stdout` reports it.
+    if has_target { _ = Stdout.flush() }
+  }))
+
   if options.stats {
     io.print_error(
       "closures: {cache.computed} computed, {cache.reused} reused, {cache.used_bytes()} bytes kept"
