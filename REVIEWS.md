@@ -61,3 +61,6 @@ The times are with up to four runs at once on four cores. They're from `stet bui
 - 905 random lattices of index 5 to 64, in groups of the 230 types, by `--to-cell --distinct`. The matches were just the subgroups that a brute-force search of my own found, and each mark and count of subgroups was right. Four more ran past my limit of 20 s.
 - About 40 superstructures, most of them real, such as NaNbO3's, PbZrO3's, maghemite's and 1T-TaS2's, timed with and without `--distinct`. Those that took over ten seconds had over 10,000 chains.
 - Closed standard streams, a folder, a named pipe, output appended to the input file, names and options that aren't UTF-8, repeated options, odd sizes and fractions, and a 256K stack.
+
+## 2027-01-07, since those reviews
+Both bugs are fixed. So are three of the points for the owner: `--depth` with `--to-cell`, the lines that waited in a pipe, and the misplaced underscores.
