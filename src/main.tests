@@ -1,11 +1,12 @@
 // These tests run the real main on a simulated machine.
 import server/scenarios { CommandResult, run_command, write_file }
 
-fn with_tool(scene: fn()) {
+// Runs a scene on a machine that has the program, and the generator of P4_1 in p41.txt.
+pub fn with_tool(scene: fn()) {
   scenarios.run(main, autostart: false, files: [("p41.txt", "-y, x, z+1/4\n")], scene)
 }
 
-fn refusal(exit_code: u8, message: Str) -> CommandResult {
+pub fn refusal(exit_code: u8, message: Str) -> CommandResult {
   CommandResult { exit_code, stderr: "subgroups: {message}\n" }
 }
 
@@ -161,22 +162,6 @@ test "so does a cell that the rotations don't keep" with scenarios {
   })
 }
 
-test "a bad cell is a bad option, whatever the generators are" with scenarios {
-  with_tool(() => {
-    input = each("-x,-y,-z\n", "nonsense")
-    expect run_command("--cell a,b,a+b", input: input)
-      == refusal(2, "--cell: the three vectors lie in one plane, so the cell has no volume")
-    expect run_command("--cell a,b,c+1/2", input: input)
-      == refusal(2, "--cell: expected terms that end in a, b or c, such as a, -2b or +1/2c")
-    expect run_command("--cell a,b", input: input)
-      == refusal(2, "--cell: expected three vectors, as in 2a,a+b,c")
-    expect run_command("--cell a,b,0.5c", input: input)
-      == refusal(2, "--cell: a decimal may not be exact, so write a fraction such as 1/3")
-    expect run_command("--cell a,b,1/0c", input: input)
-      == refusal(2, "--cell: a fraction's denominator is zero")
-  })
-}
-
 test "an index alone limits neither the depth nor a step" with scenarios {
   with_tool(() => {
     tree = run_command("p41.txt --index 8").stdout
@@ -216,26 +201,6 @@ test "the memory limit changes how much is reused, and never the tree" with scen
 test "the help gives the default memory limit" with scenarios {
   with_tool(() => {
     expect run_command("--help").stdout.contains("(64M by default)")
-  })
-}
-
-test "bad input is refused" with scenarios {
-  with_tool(() => {
-    expect run_command("", input: "x,y,z\nx,y")
-      == refusal(1, "line 2: x,y: expected three coordinates, as in -y,x,z+1/2")
-    expect run_command("", input: "") == refusal(1, "there are no generators; for P1, write x,y,z")
-    expect run_command("", input: "x,y,z+99999999999999999999")
-      == refusal(1, "the numbers are too large for exact 64-bit arithmetic")
-    expect run_command("p41.txt --cell a,b,99999999999999999999c")
-      == refusal(1, "the numbers are too large for exact 64-bit arithmetic")
-    expect run_command("", input: "x+y,y,z")
-      == refusal(1, "not a space group, since the rotations generate an infinite point group")
-    expect run_command("p41.txt --depth 0") == refusal(2, "--depth must be at least 1 (see --help)")
-    expect run_command("p41.txt --memory lots")
-      == refusal(2, "--memory must be a size such as 64M (see --help)")
-    expect run_command("p41.txt --memory=-1")
-      == refusal(2, "--memory must be a size such as 64M (see --help)")
-    expect run_command("missing") == refusal(2, "\"missing\": no such file or folder")
   })
 }
 
@@ -364,22 +329,6 @@ test "finding no chain isn't an error" with scenarios {
       """
     expect run_command("--to Fd-3m -d 2", input: "-y,x,z; z,x,y; -x,-y,-z\n")
       == CommandResult { stdout: tree }
-  })
-}
-
-test "a type that isn't one of the 230 is a bad option, and so is a type with no limit"
-    with scenarios {
-  with_tool(() => {
-    input = each("-y,x,z; z,x,y; -x,-y,-z\n", "nonsense")
-    for name in ["Pbnm", "231", "0", "''"] {
-      expect run_command("--to {name} -i 24", input: input) == refusal(
-        2,
-        "--to must be a standard setting's symbol, such as Pnma, or else give the number, from 1 to 230 (see --help)",
-      )
-    }
-
-    expect run_command("--to Pnma", input: input)
-      == refusal(2, "--to needs --depth, --index or --to-cell (see --help)")
   })
 }
 
@@ -512,33 +461,6 @@ test "a cell alone searches every depth and index, whatever its basis" with scen
       """
     expect run_command("--to-cell b,a,a+5c", input: "-y,x,z+1/4\n")
       == CommandResult { stdout: tree }
-  })
-}
-
-test "a target's cell is refused as --cell is, whatever the generators are" with scenarios {
-  with_tool(() => {
-    input = each("-x,-y,-z\n", "nonsense")
-    for cell in ["a,b,a+b", "a,b,c+1/2", "a,b", "a,b,0.5c", "a,b,1/0c"] {
-      message = run_command("--cell {cell}").stderr.replace("--cell", "--to-cell")
-      expect run_command("--to-cell {each("", "I:")}{cell}", input: input)
-        == CommandResult { exit_code: 2, stderr: message }
-    }
-
-    expect run_command("--to-cell H:a,b,c", input: input)
-      == refusal(2, "--to-cell: expected P, A, B, C, I, F or R before the colon")
-  })
-}
-
-test "so is one that has a translation that the first group lacks" with scenarios {
-  with_tool(() => {
-    options = each(
-      "--to-cell a,b,1/3c",
-      "--to-cell a,b,1/2c",
-      "--to-cell I:a,b,c",
-      "--cell a,b,3c --to-cell 3a,3b,c",
-    )
-    expect run_command(options, input: "-y,x,z+9/4")
-      == refusal(2, "--to-cell: it has a translation that the first group lacks")
   })
 }
 
@@ -780,21 +702,6 @@ test "no chains end at no subgroups" with scenarios {
   })
 }
 
-test "--distinct with no target is a bad option, whatever the generators are" with scenarios {
-  with_tool(() => {
-    expect run_command("--distinct {each("-d 2", "")}", input: each("-y,x,z+1/4\n", "nonsense"))
-      == refusal(2, "--distinct needs --to or --to-cell (see --help)")
-  })
-}
-
-test "a run that ends in an overflow prints neither count" with scenarios {
-  with_tool(() => {
-    plain = run_command("--to P1 -d 100", input: "x,y,z")
-    expect plain.exit_code == 1 and plain.stdout.ends_with("  # match\n")
-    expect run_command("--to P1 -d 100 --distinct", input: "x,y,z") == plain
-  })
-}
-
 test "with a cell, a depth takes steps of any index" with scenarios {
   with_tool(() => {
     tree = """
@@ -895,15 +802,6 @@ test "a chain may go through a mirror image, by a step of index 5" with scenario
       """
     expect run_command("--to P6_5 -d 2 -i 10", input: "x-y,x,z+1/6; -y,-x,-z+5/6\n")
       == CommandResult { stdout: tree }
-  })
-}
-
-test "an underscore in the wrong place is refused as Pbnm is" with scenarios {
-  with_tool(() => {
-    quartz = "x-y,x,z+1/3; -y,-x,-z+2/3\n"
-    expect run_command("--to {each("P3_12", "P6_22", "15_2")} --depth 2", input: quartz)
-      == run_command("--to Pbnm --depth 2", input: quartz)
-    expect run_command("--to P3_121 --depth 2", input: quartz).stdout.ends_with("Chains found: 6\n")
   })
 }
 
