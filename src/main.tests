@@ -39,6 +39,43 @@ test "a comment in a file whose lines end in CR hides no generator" with scenari
   })
 }
 
+test "generators may have capitals, comments and mixed line breaks" with scenarios {
+  with_tool(() => {
+    tree = """
+      Maximal subgroups to total index 6
+      class 3      type R3 (146)  cell a,b,1/3a+2/3b+1/3c  generators -x+y,-x,z
+      ├─ t index 3  total 3  class 1      type P1 (1)  basis a,b,c  cell a,b,1/3a+2/3b+1/3c  generators x,y,z
+      │  ├─ k index 2  total 6  class 1      type P1 (1)  basis 2a,b,c  cell 2a,b,1/3a+2/3b+1/3c  generators x,y,z
+      │  ├─ k index 2  total 6  class 1      type P1 (1)  basis 2a,b,a+c  cell 2a,b,4/3a+2/3b+1/3c  generators x,y,z
+      │  ├─ k index 2  total 6  class 1      type P1 (1)  basis 2a,a+b,c  cell 2a,a+b,1/3a+2/3b+1/3c  generators x,y,z
+      │  ├─ k index 2  total 6  class 1      type P1 (1)  basis 2a,a+b,a+c  cell 2a,a+b,4/3a+2/3b+1/3c  generators x,y,z
+      │  ├─ k index 2  total 6  class 1      type P1 (1)  basis a,2b,c  cell a,2b,1/3a+2/3b+1/3c  generators x,y,z
+      │  ├─ k index 2  total 6  class 1      type P1 (1)  basis a,2b,b+c  cell a,2b,1/3a+5/3b+1/3c  generators x,y,z
+      │  └─ k index 2  total 6  class 1      type P1 (1)  basis a,b,-b+2c  cell a,b,2/3a+1/3b+2/3c  generators x,y,z
+      ├─ k index 2  total 2  class 3      type R3 (146)  basis a,b,-b+2c  cell a,b,2/3a+1/3b+2/3c  generators -x+y,-x,z
+      │  ├─ t index 3  total 6  class 1      type P1 (1)  basis a,b,c  cell a,b,2/3a+1/3b+2/3c  generators x,y,z
+      │  ├─ k index 2  total 4  class 3      type R3 (146)  basis a,b,-a+2c  cell a,b,1/3a+2/3b+4/3c  generators -x+y,-x,z
+      │  ├─ k index 3  total 6  class 3      type P3 (143)  basis a,b,-2a-b+3c  cell a,b,2c  generators -x+y,-x,z
+      │  ├─ k index 3  total 6  class 3      type P3_2 (145)  basis a,b,-2a-b+3c  cell a,b,2c  generators -x+y+2/3,-x+1/3,z+2/3
+      │  └─ k index 3  total 6  class 3      type P3_1 (144)  basis a,b,-2a-b+3c  cell a,b,2c  generators -x+y+1/3,-x+2/3,z+4/3
+      ├─ k index 3  total 3  class 3      type P3 (143)  basis a,b,-a-2b+3c  cell a,b,c  generators -x+y,-x,z
+      │  └─ k index 2  total 6  class 3      type P3 (143)  basis a,b,2c  cell a,b,2c  generators -x+y,-x,z
+      ├─ k index 3  total 3  class 3      type P3_2 (145)  basis a,b,-a-2b+3c  cell a,b,c  generators -x+y+1/3,-x+2/3,z+1/3
+      │  └─ k index 2  total 6  class 3      type P3_1 (144)  basis a,b,2c  cell a,b,2c  generators -x+y+1/3,-x+2/3,z+4/3
+      ├─ k index 3  total 3  class 3      type P3_1 (144)  basis a,b,-a-2b+3c  cell a,b,c  generators -x+y+2/3,-x+1/3,z+2/3
+      │  └─ k index 2  total 6  class 3      type P3_2 (145)  basis a,b,2c  cell a,b,2c  generators -x+y+2/3,-x+1/3,z+2/3
+      ├─ k index 4  total 4  class 3      type R3 (146)  basis 2a,2b,a+c  cell 2a,2b,4/3a+2/3b+1/3c  generators -x+y,-x,z
+      ├─ k index 4  total 4  class 3      type R3 (146)  basis 2a,2b,a+c  cell 2a,2b,4/3a+2/3b+1/3c  generators -x+y+1,-x,z
+      ├─ k index 4  total 4  class 3      type R3 (146)  basis 2a,2b,a+c  cell 2a,2b,4/3a+2/3b+1/3c  generators -x+y,-x+1,z
+      ├─ k index 4  total 4  class 3      type R3 (146)  basis 2a,2b,a+c  cell 2a,2b,4/3a+2/3b+1/3c  generators -x+y+1,-x+1,z
+      └─ k index 5  total 5  class 3      type R3 (146)  basis a,b,-a-3b+5c  cell a,b,2/3a+1/3b+5/3c  generators -x+y,-x,z
+
+      """
+    input = "# R3, reverse\r\n-Y, X-Y, Z # threefold; -x,-y,-z\r1/3+x, 2/3+y, 1/3+z\n"
+    expect run_command("--index 6", input: input) == CommandResult { stdout: tree }
+  })
+}
+
 // No input leads to a rejected step, so this stands in for a main that has met one.
 fn main_after_rejection() -> u8 { report_rejection(:wrong_order) }
 

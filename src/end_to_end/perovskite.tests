@@ -126,3 +126,42 @@ test "a target's cell may be centered" with scenarios {
       == CommandResult { stdout: tree }
   })
 }
+
+test "a target's cell may be rhombohedral" with scenarios {
+  with_tool(() => {
+    tree = """
+      Maximal subgroups to any depth, on chains to type R-3c (167) and cell 2a,a+b,a+c
+      class m-3m   type Pm-3m (221)  cell a,b,c  generators -y,x,z; -z,y,x; -x,-y,-z
+      ├─ t index 4  total 4  class -3m    type R-3m (166)  basis a,b,c  cell a,b,c  generators -y,-z,x; -x,z,y; -x,-y,-z
+      │  ├─ k index 2  total 8  class -3m    type R-3c (167)  basis 2a,a+b,a+c  cell 2a,a+b,a+c  generators -y,-z,x; -x,z,y; -x+1,-y,-z  # match
+      │  └─ k index 2  total 8  class -3m    type R-3c (167)  basis 2a,a+b,a+c  cell 2a,a+b,a+c  generators -y,-z,x; -x+1,z,y; -x,-y,-z  # match
+      ├─ t index 4  total 4  class -3m    type R-3m (166)  basis a,b,c  cell a,b,c  generators -y,z,-x; -x,-z,-y; -x,-y,-z
+      │  ├─ k index 2  total 8  class -3m    type R-3c (167)  basis 2a,a+b,a+c  cell 2a,a+b,a+c  generators -y,z,-x; -x,-z,-y; -x+1,-y,-z  # match
+      │  └─ k index 2  total 8  class -3m    type R-3c (167)  basis 2a,a+b,a+c  cell 2a,a+b,a+c  generators -y,z,-x; -x+1,-z,-y; -x,-y,-z  # match
+      ├─ t index 4  total 4  class -3m    type R-3m (166)  basis a,b,c  cell a,b,c  generators -z,x,-y; -x,z,y; -x,-y,-z
+      │  ├─ k index 2  total 8  class -3m    type R-3c (167)  basis 2a,a+b,a+c  cell 2a,a+b,a+c  generators -z,x,-y; -x,z,y; -x+1,-y,-z  # match
+      │  └─ k index 2  total 8  class -3m    type R-3c (167)  basis 2a,a+b,a+c  cell 2a,a+b,a+c  generators -z,x,-y; -x+1,z,y; -x,-y,-z  # match
+      ├─ t index 4  total 4  class -3m    type R-3m (166)  basis a,b,c  cell a,b,c  generators z,x,y; -x,-z,-y; -x,-y,-z
+      │  ├─ k index 2  total 8  class -3m    type R-3c (167)  basis 2a,a+b,a+c  cell 2a,a+b,a+c  generators z,x,y; -x,-z,-y; -x+1,-y,-z  # match
+      │  └─ k index 2  total 8  class -3m    type R-3c (167)  basis 2a,a+b,a+c  cell 2a,a+b,a+c  generators z,x,y; -x+1,-z,-y; -x,-y,-z  # match
+      ├─ k index 2  total 2  class m-3m   type Fm-3c (226)  basis 2a,a+b,a+c  cell 2a,a+b,a+c  generators -y,x,z; -z,y,x; -x+1,-y,-z
+      │  ├─ t index 4  total 8  class -3m    type R-3c (167)  basis a,b,c  cell 2a,a+b,a+c  generators -y,-z,x; -x,z,y; -x+1,-y,-z  # match again
+      │  ├─ t index 4  total 8  class -3m    type R-3c (167)  basis a,b,c  cell 2a,a+b,a+c  generators -y,z,-x; -x,-z,-y; -x+1,-y,-z  # match again
+      │  ├─ t index 4  total 8  class -3m    type R-3c (167)  basis a,b,c  cell 2a,a+b,a+c  generators -z,x,-y; -x,z,y; -x+1,-y,-z  # match again
+      │  └─ t index 4  total 8  class -3m    type R-3c (167)  basis a,b,c  cell 2a,a+b,a+c  generators z,x,y; -x,-z,-y; -x+1,-y,-z  # match again
+      └─ k index 2  total 2  class m-3m   type Fm-3c (226)  basis 2a,a+b,a+c  cell 2a,a+b,a+c  generators -y+1,x,z; -z+1,y,x; -x,-y,-z
+         ├─ t index 4  total 8  class -3m    type R-3c (167)  basis a,b,c  cell 2a,a+b,a+c  generators -y,-z,x; -x+1,z,y; -x,-y,-z  # match again
+         ├─ t index 4  total 8  class -3m    type R-3c (167)  basis a,b,c  cell 2a,a+b,a+c  generators -y,z,-x; -x+1,-z,-y; -x,-y,-z  # match again
+         ├─ t index 4  total 8  class -3m    type R-3c (167)  basis a,b,c  cell 2a,a+b,a+c  generators -z,x,-y; -x+1,z,y; -x,-y,-z  # match again
+         └─ t index 4  total 8  class -3m    type R-3c (167)  basis a,b,c  cell 2a,a+b,a+c  generators z,x,y; -x+1,-z,-y; -x,-y,-z  # match again
+      Chains found: 16
+      Subgroups found: 8
+
+      """
+    result =
+      run_on_perovskite("--to R-3c --to-cell R:-a+b,-b+c,2a+2b+2c --distinct --memory 0 --stats")
+    expect result.exit_code == 0
+    expect result.stdout == tree
+    expect result.stderr.ends_with(" computed, 0 reused, 0 bytes kept\n")
+  })
+}

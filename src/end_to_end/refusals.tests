@@ -7,12 +7,16 @@ test "bad input is refused" with scenarios {
   with_tool(() => {
     expect run_command("", input: "x,y,z\nx,y")
       == refusal(1, "line 2: x,y: expected three coordinates, as in -y,x,z+1/2")
+    expect run_command("", input: "-x,-y,z\n-y,x-y,z+0.333\n") == refusal(
+      1,
+      "line 2: -y,x-y,z+0.333: a decimal may not be exact, so write a fraction such as 1/3",
+    )
     expect run_command("", input: "") == refusal(1, "there are no generators; for P1, write x,y,z")
     expect run_command("", input: "x,y,z+99999999999999999999")
       == refusal(1, "the numbers are too large for exact 64-bit arithmetic")
     expect run_command("p41.txt --cell a,b,99999999999999999999c")
       == refusal(1, "the numbers are too large for exact 64-bit arithmetic")
-    expect run_command("", input: "x+y,y,z")
+    expect run_command("", input: each("x+y,y,z", "-y,x,z; -y,x-y,z\n"))
       == refusal(1, "not a space group, since the rotations generate an infinite point group")
     expect run_command("p41.txt --depth 0") == refusal(2, "--depth must be at least 1 (see --help)")
     expect run_command("p41.txt --memory lots")

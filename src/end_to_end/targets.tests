@@ -1,7 +1,7 @@
 // Searches by --to and --to-cell.
 import server/scenarios { CommandResult, run_command }
 import ../examples { Example }
-import ../main { with_tool }
+import ../main { warning_of, with_tool }
 
 test "the search goes on below a match, and the first group isn't one" with scenarios {
   with_tool(() => {
@@ -51,6 +51,46 @@ test "the search goes on below a match, and the first group isn't one" with scen
   })
 }
 
+test "a cubic group's mirror image is one step of index 27 away" with scenarios {
+  with_tool(() => {
+    tree = """
+      Maximal subgroups to depth 1 and total index 27, on chains to type P4_332 (212)
+      class 432    type P4_132 (213)  cell a,b,c  generators -y+1/4,x+3/4,z+1/4; -z+1/4,y+3/4,x+1/4
+      ├─ k index 27  total 27  class 432    type P4_332 (212)  basis 3a,3b,3c  cell 3a,3b,3c  generators -y+9/4,x+3/4,z+9/4; -z+1/4,y+3/4,x+1/4  # match
+      ├─ k index 27  total 27  class 432    type P4_332 (212)  basis 3a,3b,3c  cell 3a,3b,3c  generators -y+5/4,x+3/4,z+9/4; -z+1/4,y+3/4,x+5/4  # match
+      ├─ k index 27  total 27  class 432    type P4_332 (212)  basis 3a,3b,3c  cell 3a,3b,3c  generators -y+1/4,x+3/4,z+9/4; -z+1/4,y+3/4,x+9/4  # match
+      ├─ k index 27  total 27  class 432    type P4_332 (212)  basis 3a,3b,3c  cell 3a,3b,3c  generators -y+1/4,x+3/4,z+9/4; -z+5/4,y+3/4,x+1/4  # match
+      ├─ k index 27  total 27  class 432    type P4_332 (212)  basis 3a,3b,3c  cell 3a,3b,3c  generators -y+9/4,x+3/4,z+9/4; -z+5/4,y+3/4,x+5/4  # match
+      ├─ k index 27  total 27  class 432    type P4_332 (212)  basis 3a,3b,3c  cell 3a,3b,3c  generators -y+5/4,x+3/4,z+9/4; -z+5/4,y+3/4,x+9/4  # match
+      ├─ k index 27  total 27  class 432    type P4_332 (212)  basis 3a,3b,3c  cell 3a,3b,3c  generators -y+5/4,x+3/4,z+9/4; -z+9/4,y+3/4,x+1/4  # match
+      ├─ k index 27  total 27  class 432    type P4_332 (212)  basis 3a,3b,3c  cell 3a,3b,3c  generators -y+1/4,x+3/4,z+9/4; -z+9/4,y+3/4,x+5/4  # match
+      ├─ k index 27  total 27  class 432    type P4_332 (212)  basis 3a,3b,3c  cell 3a,3b,3c  generators -y+9/4,x+3/4,z+9/4; -z+9/4,y+3/4,x+9/4  # match
+      ├─ k index 27  total 27  class 432    type P4_332 (212)  basis 3a,3b,3c  cell 3a,3b,3c  generators -y+1/4,x+7/4,z+9/4; -z+1/4,y+3/4,x+1/4  # match
+      ├─ k index 27  total 27  class 432    type P4_332 (212)  basis 3a,3b,3c  cell 3a,3b,3c  generators -y+9/4,x+7/4,z+9/4; -z+1/4,y+3/4,x+5/4  # match
+      ├─ k index 27  total 27  class 432    type P4_332 (212)  basis 3a,3b,3c  cell 3a,3b,3c  generators -y+5/4,x+7/4,z+9/4; -z+1/4,y+3/4,x+9/4  # match
+      ├─ k index 27  total 27  class 432    type P4_332 (212)  basis 3a,3b,3c  cell 3a,3b,3c  generators -y+5/4,x+7/4,z+9/4; -z+5/4,y+3/4,x+1/4  # match
+      ├─ k index 27  total 27  class 432    type P4_332 (212)  basis 3a,3b,3c  cell 3a,3b,3c  generators -y+1/4,x+7/4,z+9/4; -z+5/4,y+3/4,x+5/4  # match
+      ├─ k index 27  total 27  class 432    type P4_332 (212)  basis 3a,3b,3c  cell 3a,3b,3c  generators -y+9/4,x+7/4,z+9/4; -z+5/4,y+3/4,x+9/4  # match
+      ├─ k index 27  total 27  class 432    type P4_332 (212)  basis 3a,3b,3c  cell 3a,3b,3c  generators -y+9/4,x+7/4,z+9/4; -z+9/4,y+3/4,x+1/4  # match
+      ├─ k index 27  total 27  class 432    type P4_332 (212)  basis 3a,3b,3c  cell 3a,3b,3c  generators -y+5/4,x+7/4,z+9/4; -z+9/4,y+3/4,x+5/4  # match
+      ├─ k index 27  total 27  class 432    type P4_332 (212)  basis 3a,3b,3c  cell 3a,3b,3c  generators -y+1/4,x+7/4,z+9/4; -z+9/4,y+3/4,x+9/4  # match
+      ├─ k index 27  total 27  class 432    type P4_332 (212)  basis 3a,3b,3c  cell 3a,3b,3c  generators -y+5/4,x+11/4,z+9/4; -z+1/4,y+3/4,x+1/4  # match
+      ├─ k index 27  total 27  class 432    type P4_332 (212)  basis 3a,3b,3c  cell 3a,3b,3c  generators -y+1/4,x+11/4,z+9/4; -z+1/4,y+3/4,x+5/4  # match
+      ├─ k index 27  total 27  class 432    type P4_332 (212)  basis 3a,3b,3c  cell 3a,3b,3c  generators -y+9/4,x+11/4,z+9/4; -z+1/4,y+3/4,x+9/4  # match
+      ├─ k index 27  total 27  class 432    type P4_332 (212)  basis 3a,3b,3c  cell 3a,3b,3c  generators -y+9/4,x+11/4,z+9/4; -z+5/4,y+3/4,x+1/4  # match
+      ├─ k index 27  total 27  class 432    type P4_332 (212)  basis 3a,3b,3c  cell 3a,3b,3c  generators -y+5/4,x+11/4,z+9/4; -z+5/4,y+3/4,x+5/4  # match
+      ├─ k index 27  total 27  class 432    type P4_332 (212)  basis 3a,3b,3c  cell 3a,3b,3c  generators -y+1/4,x+11/4,z+9/4; -z+5/4,y+3/4,x+9/4  # match
+      ├─ k index 27  total 27  class 432    type P4_332 (212)  basis 3a,3b,3c  cell 3a,3b,3c  generators -y+1/4,x+11/4,z+9/4; -z+9/4,y+3/4,x+1/4  # match
+      ├─ k index 27  total 27  class 432    type P4_332 (212)  basis 3a,3b,3c  cell 3a,3b,3c  generators -y+9/4,x+11/4,z+9/4; -z+9/4,y+3/4,x+5/4  # match
+      └─ k index 27  total 27  class 432    type P4_332 (212)  basis 3a,3b,3c  cell 3a,3b,3c  generators -y+5/4,x+11/4,z+9/4; -z+9/4,y+3/4,x+9/4  # match
+      Chains found: 27
+
+      """
+    input = "-y+1/4,x+3/4,z+1/4; x+1/2,-y+1/2,-z; z,x,y\n"
+    expect run_command("--to P4_332 -d 1 -i 27", input: input) == CommandResult { stdout: tree }
+  })
+}
+
 test "a cell alone searches every depth and index, whatever its basis" with scenarios {
   with_tool(() => {
     tree = """
@@ -83,6 +123,20 @@ test "a target's cell is in the input's axes, and may be the first group's own" 
       """
     expect run_command("--cell a,1/2a+3/2b,c --to-cell c:-a,3b,c", input: "-x,y,-z")
       == CommandResult { stdout: tree }
+  })
+}
+
+test "a target's cell may be smaller than the given one, after a warning" with scenarios {
+  with_tool(() => {
+    tree = """
+      Maximal subgroups to depth 1, on chains to type P4_2 (77) and cell a,b,2/3c
+      class 4      type P4 (75)  cell a,b,1/3c  generators -y,x,z
+      └─ k index 2  total 2  class 4      type P4_2 (77)  basis a,b,2c  cell a,b,2/3c  generators -y,x,z+1/3  # match
+      Chains found: 1
+
+      """
+    expect run_command("--to P4_2 --to-cell a,b,2/3c -d 1", input: "-y,x,z+1/3\n")
+      == CommandResult { stdout: tree, stderr: warning_of("a,b,1/3c") }
   })
 }
 
