@@ -4,7 +4,7 @@ import ./exact { Matrix }
 import ./fingerprint
 import ./group_type { GroupType }
 import ./notation
-import ./search { FiniteGroup, listed }
+import ./permutations { FiniteGroup, listed }
 
 // Lists the step indexes of every chain, in the order that they're visited.
 fn chains_from(group: Closure, limits: Limits, target: Target? = none) -> List<List<Int>> {

@@ -6,7 +6,7 @@ import ./examples { closure_of }
 import ./notation
 import ./operation { Operation }
 import ./point_group
-import ./search
+import ./permutations
 
 test "the types are numbered from 1 to 230" {
   expect GroupType.all.map(group_type => group_type.number) == List.filled_by(230, at => at + 1)
@@ -68,7 +68,7 @@ fn operations_in_cell(row: GroupType) -> List<Operation> {
     translation: exact.scale(12 / input.denominator, operation.translation),
   })
 
-  search.FiniteGroup.of(generators, 12).elements
+  permutations.FiniteGroup.of(generators, 12).elements
 }
 
 table centering_of(letter: u8) -> List<Vector> {
@@ -115,7 +115,7 @@ fn travels(operations: [Operation], direction: Vector, sign: Int, fold: Int) -> 
     }
 
     for shift in [exact.zero, [12, 0, 0], [0, 12, 0], [-12, 0, 0], [0, -12, 0], [0, 0, -12]] {
-      found.push(search.wrapped(order_and_travel(operation.shifted(shift)).1, one_cell))
+      found.push(permutations.wrapped(order_and_travel(operation.shifted(shift)).1, one_cell))
     }
   }
 
@@ -155,7 +155,7 @@ fn has_place(edit symbol: Deque<u8>, operations: [Operation], direction: Vector)
   sign = if eat_byte(edit symbol, '-') { -1 } else { 1 }
   fold = Int(next_byte(edit symbol) - '0')
   screw = if eat_byte(edit symbol, '_') { Int(next_byte(edit symbol) - '0') } else { 0 }
-  travel = search.wrapped(exact.scale(12 * screw / fold, direction), one_cell)
+  travel = permutations.wrapped(exact.scale(12 * screw / fold, direction), one_cell)
   has_axis = travels(operations, direction, sign, fold).has(travel)
   if eat_byte(edit symbol, '/') {
     return has_place(edit symbol, operations, direction) and has_axis

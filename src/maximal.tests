@@ -1,7 +1,7 @@
 import ./examples { Drawn, Example, closure_of }
 import ./notation
 import ./operation { Operation }
-import ./search { FiniteGroup, listed }
+import ./permutations { FiniteGroup, listed }
 import ./step { Kind }
 import ./supercells
 
@@ -63,7 +63,7 @@ test "each step has its subgroup's canonical generators" (drawn: Drawn) {
 // Compares the steps of some indexes with the model's, among the subgroups that keep the
 // translations by `cells` whole cells. A maximal subgroup whose index is a power of a prime p keeps
 // those by p cells.
-fn expect_same_as_search(text: Str, cells: Int, indexes: [Int]) {
+fn expect_same_as_permutations(text: Str, cells: Int, indexes: [Int]) {
   input = notation.parse(text)
   period = cells * input.denominator
   whole = FiniteGroup.of(listed(input.generators), period)
@@ -78,22 +78,26 @@ fn expect_same_as_search(text: Str, cells: Int, indexes: [Int]) {
   }
 }
 
-test "the examples' subgroups are those that a search finds" {
+test "the examples' subgroups are those that trying permutations finds" {
   set_time_limit(120s)
   text = each(Example.all).generators
-  expect_same_as_search(text, 2, [2, 4])
-  expect_same_as_search(text, 3, [3])
+  expect_same_as_permutations(text, 2, [2, 4])
+  expect_same_as_permutations(text, 3, [3])
 }
 
-test "subgroups of index 5 are those that a search finds" {
+test "subgroups of index 5 are those that trying permutations finds" {
   set_time_limit(120s)
-  expect_same_as_search(each(Example.p4, Example.p41, Example.p3, Example.p21_c).generators, 5, [5])
+  expect_same_as_permutations(
+    each(Example.p4, Example.p41, Example.p3, Example.p21_c).generators,
+    5,
+    [5],
+  )
 }
 
-test "any group's subgroups are those that a search finds" (drawn: Drawn) {
+test "any group's subgroups are those that trying permutations finds" (drawn: Drawn) {
   set_time_limit(120s)
-  expect_same_as_search(drawn.text(), 2, [2, 4])
-  expect_same_as_search(drawn.text(), 3, [3])
+  expect_same_as_permutations(drawn.text(), 2, [2, 4])
+  expect_same_as_permutations(drawn.text(), 3, [3])
 }
 
 // Each number picks one of the next steps.
@@ -113,7 +117,7 @@ fn group_along(text: Str, route: [u16]) -> Closure {
 }
 
 // This counts translations modulo the group's own cell, however large or oblique that has become.
-fn expect_same_as_search_in_own_cell(group: Closure) {
+fn expect_same_as_permutations_in_own_cell(group: Closure) {
   steps = steps_from(group, 4)
   for (prime, index) in [(2, 2), (3, 3), (2, 4)] {
     cell = group.lattice.scaled(prime).basis
@@ -126,17 +130,17 @@ fn expect_same_as_search_in_own_cell(group: Closure) {
   }
 }
 
-test "after the cell has grown, the examples' subgroups are those that a search finds" {
+test "after the cell has grown, the examples' subgroups are those that trying permutations finds" {
   set_time_limit(120s)
-  expect_same_as_search_in_own_cell(group_along(each(Example.all).generators, [5, 11]))
+  expect_same_as_permutations_in_own_cell(group_along(each(Example.all).generators, [5, 11]))
 }
 
-test "further down any chain, the subgroups are those that a search finds" (
+test "further down any chain, the subgroups are those that trying permutations finds" (
   drawn: Drawn,
   route: Route,
 ) {
   set_time_limit(120s)
-  expect_same_as_search_in_own_cell(group_along(drawn.text(), route))
+  expect_same_as_permutations_in_own_cell(group_along(drawn.text(), route))
 }
 
 fn expect_same_as_supercells(group: Closure, index: Int) {

@@ -9,13 +9,13 @@ expect prime_power(27) == (Field { prime: 3 }, 3)
 expect prime_power(49) == (Field { prime: 7 }, 2)
 expect prime_power(each(6, 12, 35, 100)) is none
 
-test "the roots of unity are those that a search finds" {
+test "the roots of unity are those that trying every value finds" {
   prime = each(2, 3, 5, 7, 11, 13, 37)
   expected = List.filled_by(prime, n => n).filter(n => n.pow(12) % prime == 1)
   expect Field { prime }.roots_of_unity(12) == expected
 }
 
-test "the solutions are those that a search finds, once each" (given: List<[Entry; 4]>) {
+test "the solutions are those that trying every value finds, once each" (given: List<[Entry; 4]>) {
   prime = each(2, 3, 5)
   equations: List<Row> = given.map(row => [row[0], row[1], row[2], row[3]])
   expected = every_vector(prime)

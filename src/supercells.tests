@@ -4,7 +4,7 @@
 import ./closure { Generators }
 import ./exact { Matrix, Vector }
 import ./operation { Operation }
-import ./search { times, wrapped }
+import ./permutations { times, wrapped }
 
 // The group that the operations generate together with the translations of the cell.
 pub data Subgroup { cell: Matrix, operations: List<Operation> }
@@ -53,7 +53,7 @@ fn transformations(index: Int) -> List<Matrix> {
 fn subgroups_with(group: Generators, cell: Matrix) -> List<Subgroup> {
   translations =
     group.lattice.basis.map(translation => Operation { rotation: exact.identity, translation })
-  shifts = search.FiniteGroup.modulo(translations, cell).elements
+  shifts = permutations.FiniteGroup.modulo(translations, cell).elements
 
   var choices: List<List<Operation>> = [[]]
   for operation in group.operations {
