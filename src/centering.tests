@@ -88,12 +88,12 @@ test "any one translation in sixths is judged as trying every point would" {
   expect_same_as_trying(oblique, [[2 * each(0..6), 2 * each(0..6), 2 * each(0..6)]])
 }
 
-test "so are any two in halves" {
+test "any two translations in halves are judged as trying every point would" {
   halves: List<Vector> = List.filled_by(8, at => [at / 4 * 6, at / 2 % 2 * 6, at % 2 * 6])
   expect_same_as_trying(oblique, [halves[each(0..8)], halves[each(0..8)]])
 }
 
-test "so is any centering of any cell, with or without a slip" (
+test "any centering of any cell, with or without a slip, is judged as trying every point would" (
   entries: [Entry; 9],
   choice: u8,
   slip: [Twelfths; 3]?,

@@ -107,7 +107,7 @@ test "the search doesn't go below a group that's too far from the target" {
   expect cache.computed == 0
 }
 
-test "nor below one whose point group is too small" {
+test "the search doesn't go below a group whose point group is too small" {
   top = Frozen.of(Example.p41.closure())
   var cache = Cache.new(1 << 16)
   Descent.new(top, :depth(100), Target { group_type: :p3, lattice: none })
@@ -204,7 +204,7 @@ fn classes_within(rotations: [Matrix]) -> Set<Text> {
   classes
 }
 
-test "nor for a class that the rotations that keep the target's lattice can't make up" (
+test "nothing is searched for a class that the rotations that keep the lattice can't make up" (
   first: GroupType,
   extra: [u8; 3],
   other: [u8; 3],

@@ -130,7 +130,10 @@ test "every type is the same in any axes and at any origin, or else mirrored" (m
   expect changed_types(moves) == []
 }
 
-test "so is any other group's" (drawn: Drawn, moves: Moves) {
+test "any group's type is the same in any axes and at any origin, or else mirrored" (
+  drawn: Drawn,
+  moves: Moves,
+) {
   generators = notation.parse(drawn.text()).generators
   expect type_with(after_moves(generators, moves)) == expected_after(type_with(generators), moves)
 }

@@ -169,13 +169,16 @@ test "the examples' k steps up to index 13 are those that trying every cell find
   expect_same_as_supercells(each(Example.all).closure(), each(2..14))
 }
 
-test "so are those whose index is a larger power of a prime" {
+test "the k steps of index 16, 25, 27 and 49 are those that trying every cell finds" {
   set_time_limit(120s)
   example = each(Example.p3, Example.p41, Example.r_3c, Example.p6122, Example.p23, Example.ia_3d)
   expect_same_as_supercells(example.closure(), each(16, 25, 27, 49))
 }
 
-test "so are the k steps of any group, further down any chain" (drawn: Drawn, route: Route?) {
+test "further down any chain, the k steps are those that trying every cell finds" (
+  drawn: Drawn,
+  route: Route?,
+) {
   set_time_limit(120s)
   group = if route is some(choices) {
     group_along(drawn.text(), choices)

@@ -169,7 +169,10 @@ test "each of an example's maximal subgroups reads back, and has the same lines 
   }
 }
 
-test "so does a line further down any group's tree" (drawn: Drawn, choices: [u16; 2]) {
+test "a line further down any group's tree reads back, and has the same lines under it" (
+  drawn: Drawn,
+  choices: [u16; 2],
+) {
   set_time_limit(120s)
   first = lines_of(drawn.text(), :depth(1))
   start = first[Int(choices[0]) % first.size]
@@ -234,8 +237,8 @@ test "the maximal subgroups have the types that the International Tables list" {
   expect numbers_below(:i4132, "k") == [212, 213]
 }
 
-// Takes a whole tree's lines, and follows the ticket's words: it marks the matches, leaves out each
-// line that isn't one and has none under it, redraws the branches, and counts.
+// A slow model of a search, which takes the whole tree's lines. It marks the matches, leaves out
+// each line that isn't one and has none under it, redraws the branches, and counts.
 fn pruned(lines: [Line], is_match: fn(Line) -> Bool) -> List<Text> {
   marks = lines.map(line => is_match(line))
   var kept = List<Line>()
@@ -286,7 +289,7 @@ test "a type leaves just the chains to it, whatever the memory limit" (
 }
 
 // The cell is one line's and the type may be another's, so there may be no match.
-test "so does a cell, with or without a type" (
+test "a cell, with or without a type, leaves just the chains to it, whatever the memory limit" (
   drawn: Drawn,
   small: SmallLimits,
   choices: [u16; 2],
@@ -326,7 +329,7 @@ test "with no limits, a cell leaves the chains of every depth and index" {
     == pruned(lines_of(text, :index(index)), line => line.column("cell") == cell)
 }
 
-// Takes a target's tree, and follows the ticket's words: it marks each match whose cell and
+// A slow model of --distinct, which takes a target's tree. It marks each match whose cell and
 // generators were on an earlier line, and counts the rest.
 fn with_repeats_marked(lines: [Text]) -> List<Text> {
   var shown = Set<Text>(), marked = List<Text>()
@@ -432,7 +435,7 @@ test "with a cell, a depth leaves just the unlimited search's chains that are th
   expect_shallow_chains(drawn.text(), request, depth, max_bytes)
 }
 
-test "so it does where the steps are of index 5, 7, 9 and 27" {
+test "with a cell, a depth leaves the short chains whose steps are of index 5, 7, 9 and 27" {
   set_time_limit(120s)
   (text, cell) = each(
     ("-y,x,z+1/4", "5a,2a+b,7c"),
