@@ -3,6 +3,7 @@ import ./examples { Drawn, Example, closure_of }
 import ./exact { Matrix }
 import ./fingerprint
 import ./group_type { GroupType }
+import ./maximal { steps_from }
 import ./notation
 import ./permutations { FiniteGroup, listed }
 
@@ -139,20 +140,19 @@ test "the search doesn't go below a group whose cell has too few steps left to g
 // Returns the fewest steps to each type of subgroup, by going below one real group of each type.
 // The larger steps are for the mirror images of P6_1 and P4_132.
 fn steps_to_types(top: Closure) -> Map<GroupType, Int> {
-  catalog = Catalog.of(top.rotations())
   var found = Map.of_pairs([(fingerprint.type_of(top, top.key()), 0)])
   var pending = Deque<(Closure, Int)>()
   pending.push_back((top, 0))
   while pending.pop_front() is some((group, depth)) {
     max_index = if point_group.crystal_class(group.rotations()) == "432" { 27 } else { 5 }
-    maximal.each_step(group, group.key(), catalog, max_index, none, step => {
+    for step in steps_from(group, max_index) {
       subgroup = Closure.of(step.subgroup)
       group_type = fingerprint.type_of(subgroup, step.subgroup)
       if not found.has(group_type) {
         found[group_type] = depth + 1
         pending.push_back((subgroup, depth + 1))
       }
-    })
+    }
   }
 
   found

@@ -1,14 +1,6 @@
 import ./examples { Drawn, Example, closure_of }
 import ./group_type { GroupType }
-import ./maximal
-import ./point_group { Catalog }
-import ./step { Step }
-
-fn steps_from(group: Closure, catalog: Catalog, max_index: Int) -> List<Step> {
-  var steps = List<Step>()
-  maximal.each_step(group, group.key(), catalog, max_index, none, step => steps.push(step))
-  steps
-}
+import ./maximal { steps_from }
 
 fn fewest_to(group: Closure, final_order: Int, final: Lattice) -> Int {
   fewest_steps(group, final_order, final, primes_between(group.lattice, final, Int.max_value()))
@@ -17,11 +9,7 @@ fn fewest_to(group: Closure, final_order: Int, final: Lattice) -> Int {
 test "a maximal subgroup is one step away, in each of the 230 types" {
   set_time_limit(120s)
   group = closure_of(each(GroupType.all).generators)
-  for step in steps_from(
-    group,
-    Catalog.of(group.rotations()),
-    if group.order() > 2 { 27 } else { 9 },
-  ) {
+  for step in steps_from(group, if group.order() > 2 { 27 } else { 9 }) {
     expect fewest_to(group, group.order() / step.point_ratio, step.subgroup.lattice) == 1
   }
 }
@@ -31,10 +19,9 @@ type Route = List<u16> where it.size <= 6
 test "no chain is shorter than the fewest steps" (drawn: Drawn, route: Route) {
   set_time_limit(120s)
   top = closure_of(drawn.text())
-  catalog = Catalog.of(top.rotations())
   var group = copy top
   for at, choice in route {
-    steps = steps_from(group, catalog, if group.order() % 12 == 0 { 27 } else { 9 })
+    steps = steps_from(group, if group.order() % 12 == 0 { 27 } else { 9 })
     group = Closure.of(steps[Int(choice) % steps.size].subgroup)
     expect fewest_to(top, group.order(), group.lattice) <= at + 1
   }

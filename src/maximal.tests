@@ -5,7 +5,7 @@ import ./permutations { FiniteGroup, listed }
 import ./step { Kind }
 import ./supercells
 
-fn steps_from(group: Closure, max_index: Int, kept: Lattice? = none) -> List<Step> {
+pub fn steps_from(group: Closure, max_index: Int, kept: Lattice? = none) -> List<Step> {
   var steps = List<Step>()
   each_step(
     group,
@@ -60,44 +60,42 @@ test "each step has its subgroup's canonical generators" (drawn: Drawn) {
   }
 }
 
-// Compares the steps of some indexes with the model's, among the subgroups that keep the
-// translations by `cells` whole cells. A maximal subgroup whose index is a power of a prime p keeps
-// those by p cells.
-fn expect_same_as_permutations(text: Str, cells: Int, indexes: [Int]) {
-  input = notation.parse(text)
-  period = cells * input.denominator
-  whole = FiniteGroup.of(listed(input.generators), period)
-  steps = steps_from(Closure.of(input.generators), 5)
+// Compares the steps whose indexes are some powers of a prime p with the model's. Those subgroups
+// keep p times each translation, so the model counts modulo p times the generators' own cell,
+// however large or oblique that is.
+fn expect_same_as_permutations(generators: Generators, prime: Int, indexes: [Int]) {
+  cell = generators.lattice.scaled(prime).basis
+  whole = FiniteGroup.modulo(listed(generators), cell)
+  steps = steps_from(Closure.of(generators), 5)
   for index in indexes {
     found = steps
       .filter(step => step.index == index)
-      .map(step => Set.of(FiniteGroup.of(listed(step.subgroup), period).elements))
+      .map(step => Set.of(FiniteGroup.modulo(listed(step.subgroup), cell).elements))
     expected = whole.maximal_subgroups(index)
     expect found.size == expected.size
     expect expected.all(subgroup => found.has(subgroup))
   }
 }
 
+fn expect_small_steps_as_permutations(generators: Generators) {
+  expect_same_as_permutations(generators, 2, [2, 4])
+  expect_same_as_permutations(generators, 3, [3])
+}
+
 test "the examples' subgroups are those that trying permutations finds" {
   set_time_limit(120s)
-  text = each(Example.all).generators
-  expect_same_as_permutations(text, 2, [2, 4])
-  expect_same_as_permutations(text, 3, [3])
+  expect_small_steps_as_permutations(notation.parse(each(Example.all).generators).generators)
 }
 
 test "subgroups of index 5 are those that trying permutations finds" {
   set_time_limit(120s)
-  expect_same_as_permutations(
-    each(Example.p4, Example.p41, Example.p3, Example.p21_c).generators,
-    5,
-    [5],
-  )
+  example = each(Example.p4, Example.p41, Example.p3, Example.p21_c)
+  expect_same_as_permutations(notation.parse(example.generators).generators, 5, [5])
 }
 
 test "any group's subgroups are those that trying permutations finds" (drawn: Drawn) {
   set_time_limit(120s)
-  expect_same_as_permutations(drawn.text(), 2, [2, 4])
-  expect_same_as_permutations(drawn.text(), 3, [3])
+  expect_small_steps_as_permutations(notation.parse(drawn.text()).generators)
 }
 
 // Each number picks one of the next steps.
@@ -116,23 +114,9 @@ fn group_along(text: Str, route: [u16]) -> Closure {
   group
 }
 
-// This counts translations modulo the group's own cell, however large or oblique that has become.
-fn expect_same_as_permutations_in_own_cell(group: Closure) {
-  steps = steps_from(group, 4)
-  for (prime, index) in [(2, 2), (3, 3), (2, 4)] {
-    cell = group.lattice.scaled(prime).basis
-    found = steps
-      .filter(step => step.index == index)
-      .map(step => Set.of(FiniteGroup.modulo(listed(step.subgroup), cell).elements))
-    expected = FiniteGroup.modulo(listed(group.key()), cell).maximal_subgroups(index)
-    expect found.size == expected.size
-    expect expected.all(subgroup => found.has(subgroup))
-  }
-}
-
 test "after the cell has grown, the examples' subgroups are those that trying permutations finds" {
   set_time_limit(120s)
-  expect_same_as_permutations_in_own_cell(group_along(each(Example.all).generators, [5, 11]))
+  expect_small_steps_as_permutations(group_along(each(Example.all).generators, [5, 11]).key())
 }
 
 test "further down any chain, the subgroups are those that trying permutations finds" (
@@ -140,7 +124,7 @@ test "further down any chain, the subgroups are those that trying permutations f
   route: Route,
 ) {
   set_time_limit(120s)
-  expect_same_as_permutations_in_own_cell(group_along(drawn.text(), route))
+  expect_small_steps_as_permutations(group_along(drawn.text(), route).key())
 }
 
 fn expect_same_as_supercells(group: Closure, index: Int) {

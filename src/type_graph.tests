@@ -1,20 +1,12 @@
 import ./closure { Closure }
 import ./examples { closure_of }
 import ./fingerprint
-import ./maximal
-import ./point_group { Catalog }
+import ./maximal { steps_from }
 
 // Returns the types of the maximal subgroups whose indexes are in a range.
 fn types_by_steps(row: GroupType, least: Int, most: Int) -> Set<GroupType> {
-  group = closure_of(row.generators)
-  var found = Set<GroupType>()
-  maximal.each_step(group, group.key(), Catalog.of(group.rotations()), most, none, step => {
-    if step.index >= least {
-      found.add(fingerprint.type_of(Closure.of(step.subgroup), step.subgroup))
-    }
-  })
-
-  found
+  steps = steps_from(closure_of(row.generators), most).filter(step => step.index >= least)
+  Set.of(steps.map(step => fingerprint.type_of(Closure.of(step.subgroup), step.subgroup)))
 }
 
 // A cubic group's first step to its own type or its mirror image's may have index 27.
