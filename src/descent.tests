@@ -1,5 +1,5 @@
 import ./chain { Rejection }
-import ./examples { Drawn, Example, closure_of }
+import ./examples { Drawn, Example, closure_of, mirrored }
 import ./exact { Matrix }
 import ./fingerprint
 import ./group_type { GroupType }
@@ -241,7 +241,7 @@ test "with no step to spare, any index gives the same chains as a depth alone" (
   group_type = choose_type(
     group,
     choice,
-    row => below.get(row) is some(1..=3) and not enantiomorphic.has(row.number),
+    row => below.get(row) is some(1..=3) and mirrored(row) == row,
   ) else return
 
   depth = below.get(group_type) else panic("it was chosen from these")
@@ -250,8 +250,3 @@ test "with no step to spare, any index gives the same chains as a depth alone" (
   expect not chains.is_empty()
   expect chains_from(group, :both(depth, Int.max_value()), target) == chains
 }
-
-const enantiomorphic = [
-  76, 78, 91, 92, 95, 96, 144, 145, 151, 152, 153, 154, 169, 170, 171, 172, 178, 179, 180, 181, 212,
-  213,
-]

@@ -1,6 +1,7 @@
 // Space groups for the other modules' tests, in the settings of the International Tables.
 import ./closure { Closure }
 import ./exact
+import ./group_type { GroupType }
 import ./notation
 import ./operation { Operation }
 
@@ -90,4 +91,29 @@ test "the drawn groups have threefold and sixfold screws, d glides and rhombohed
   expect plain_drawings(:third_screw).has("x-y,x,z+1/3; x,y,z+1")
   expect plain_drawings(:diamond).has("x+1/4,y+1/4,-z; x+1/2,y,z+1/2")
   expect plain_drawings(:corundum).has("-y,x-y,z; x+2/3,y+1/3,z+1/3")
+}
+
+// The mirror images that are of another type, by the list in the International Tables. It's kept
+// apart from the program's list, so that one slip can't change both.
+const enantiomorphs: List<(Int, Int)> = [
+  (76, 78),
+  (91, 95),
+  (92, 96),
+  (144, 145),
+  (151, 153),
+  (152, 154),
+  (169, 170),
+  (171, 172),
+  (178, 179),
+  (180, 181),
+  (212, 213),
+]
+
+pub fn mirrored(group_type: GroupType) -> GroupType {
+  for (left, right) in enantiomorphs {
+    if group_type.number == left { return GroupType.all[right - 1] }
+    if group_type.number == right { return GroupType.all[left - 1] }
+  }
+
+  group_type
 }

@@ -1,4 +1,4 @@
-import ./examples { Drawn, Example }
+import ./examples { Drawn, Example, mirrored }
 import ./lattice { Lattice }
 
 fn type_with(generators: Generators) -> GroupType {
@@ -34,30 +34,6 @@ test "other settings and origins of the International Tables have the standard s
 test "the input's axes are right-handed, whatever the hand of the cell" {
   expect type_in("-y,x,z+1/4", each("a,b,c", "b,a,c", "a,b,-c")) == :p41
   expect type_in("-y,x,z+9/4", each("a,b,3c", "-a,-b,-3c")) == :p43
-}
-
-// The mirror images that are of another type, by the list in the International Tables.
-const enantiomorphs: List<(Int, Int)> = [
-  (76, 78),
-  (91, 95),
-  (92, 96),
-  (144, 145),
-  (151, 153),
-  (152, 154),
-  (169, 170),
-  (171, 172),
-  (178, 179),
-  (180, 181),
-  (212, 213),
-]
-
-fn mirrored(group_type: GroupType) -> GroupType {
-  for (left, right) in enantiomorphs {
-    if group_type.number == left { return GroupType.all[right - 1] }
-    if group_type.number == right { return GroupType.all[left - 1] }
-  }
-
-  group_type
 }
 
 type Axis = Int where 0 <= it < 3

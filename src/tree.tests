@@ -1,5 +1,5 @@
 import ./exact { Matrix }
-import ./examples { Drawn, Example }
+import ./examples { Drawn, Example, mirrored }
 
 // Returns how many lines are drawn, or none if the input is refused.
 fn line_count(text: Str) -> Int? {
@@ -449,7 +449,7 @@ test "with a cell, a depth leaves the short chains whose steps are of index 5, 7
 
 test "no chain is lost that goes through a mirror image's type" {
   set_time_limit(120s)
-  first = each(GroupType.all.filter(row => row.mirror_image() != row))
+  first = each(GroupType.all.filter(row => mirrored(row) != row))
   limits: Limits = if first.number >= 195 { :both(2, 54) } else { :both(2, 15) }
   lines = lines_of(first.generators, limits)
   for group_type in Set.of(lines.map(line => line.group_type())) {
