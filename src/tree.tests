@@ -41,28 +41,29 @@ expect line_count("-x+2000z+1/999983,-y,z") == line_count("-x,-y,z")
 // A subgroup's line, split where its branch is drawn.
 data Line { margin: Text, branch: Text, columns: Text }
 
-// Returns any warning, and then the tree.
+data Drawing { warnings: List<Text>, tree: List<Text> }
+
 fn drawing(
   text: Str,
   cell: Str,
   limits: Limits,
   request: Request = Request {},
   max_bytes: Int = 1 << 16,
-) -> List<Text> {
-  var cache = Cache.new(max_bytes), warnings = List<Text>(), lines = List<Text>()
+) -> Drawing {
+  var cache = Cache.new(max_bytes), warnings = List<Text>(), tree = List<Text>()
   draw(
     notation.parse(text, notation.parse_cell(cell)),
     limits,
     request,
     edit cache,
-    warning => warnings.push("warning: {warning}"),
-    line => lines.push(line),
+    warning => warnings.push(warning),
+    line => tree.push(line),
   )
-  warnings + lines
+  Drawing { warnings, tree }
 }
 
 fn lines_of(text: Str, limits: Limits, cell: Str = "a,b,c") -> List<Line> {
-  lines_in(drawing(text, cell, limits))
+  lines_in(drawing(text, cell, limits).tree)
 }
 
 fn lines_in(tree: [Text]) -> List<Line> {
@@ -158,7 +159,7 @@ fn expect_to_go_on(line: Line, later: [Line]) {
 
   top = "{line.starting_at("class").cut_text("  basis ").0}  {line.starting_at("cell")}"
   expect drawing(line.generators(), line.column("cell"), :depth(1))
-    == [heading(:depth(1)), top] + children
+    == Drawing { warnings: [], tree: [heading(:depth(1)), top] + children }
 }
 
 test "each of an example's maximal subgroups reads back, and has the same lines under it" {
@@ -190,8 +191,7 @@ type Moves = List<Move> where it.size <= 6
 
 // Leaves out any warning, which does depend on the basis.
 fn tree_in_halves(text: Str, edges: Matrix) -> List<Text> {
-  drawing(text, notation.basis_text(edges, 2), :depth(1))
-    .filter(line => not line.starts_with("warning: "))
+  drawing(text, notation.basis_text(edges, 2), :depth(1)).tree
 }
 
 test "any basis of a lattice, of either hand, gives the same tree" (drawn: Drawn, moves: Moves) {
@@ -211,9 +211,9 @@ test "any basis of a lattice, of either hand, gives the same tree" (drawn: Drawn
 }
 
 test "a warning comes once, and leaves the tree as it would be" {
-  lines = drawing("-y,x,z+1/3", "a,b,c", :depth(2))
-  expect lines[0].starts_with("warning: ")
-  expect lines[1..] == drawing("-y,x,z", "a,b,1/3c", :depth(2))
+  warned = drawing("-y,x,z+1/3", "a,b,c", :depth(2))
+  expect warned.warnings.size == 1
+  expect drawing("-y,x,z", "a,b,1/3c", :depth(2)) == Drawing { ..warned, warnings: [] }
 }
 
 // Returns the types of the maximal subgroups of one kind, up to index 4, as their numbers in order.
@@ -283,8 +283,7 @@ test "a type leaves just the chains to it, whatever the memory limit" (
   set_time_limit(120s)
   lines = lines_of(drawn.text(), small.limits)
   group_type = lines[Int(choice) % lines.size].group_type()
-  found = drawing(drawn.text(), "a,b,c", small.limits, Request { group_type }, max_bytes)
-    .filter(line => not line.starts_with("warning: "))
+  found = drawing(drawn.text(), "a,b,c", small.limits, Request { group_type }, max_bytes).tree
   expect found[2..] == pruned(lines, line => line.column("type") == group_type.symbol)
 }
 
@@ -306,8 +305,7 @@ test "a cell, with or without a type, leaves just the chains to it, whatever the
     cell: notation.parse_centered_cell(cell),
   }
 
-  found = drawing(drawn.text(), "a,b,c", small.limits, request, max_bytes)
-    .filter(line => not line.starts_with("warning: "))
+  found = drawing(drawn.text(), "a,b,c", small.limits, request, max_bytes).tree
   expect found[2..] == pruned(
     lines,
     line => line.column("cell") == cell and (not has_type or line.column("type") == row.symbol),
@@ -325,7 +323,9 @@ test "with no limits, a cell leaves the chains of every depth and index" {
     ("-x,-y,z; z,x,y", "a,b,c", 12),
   )
   request = Request { cell: notation.parse_centered_cell(cell) }
-  expect drawing(text, "a,b,c", :unlimited, request)[2..]
+  found = drawing(text, "a,b,c", :unlimited, request)
+  expect found.warnings == []
+  expect found.tree[2..]
     == pruned(lines_of(text, :index(index)), line => line.column("cell") == cell)
 }
 
@@ -345,8 +345,9 @@ fn with_repeats_marked(lines: [Text]) -> List<Text> {
 }
 
 fn expect_repeats_marked(text: Str, limits: Limits, request: Request, max_bytes: Int) {
+  plain = drawing(text, "a,b,c", limits, request)
   expect drawing(text, "a,b,c", limits, Request { ..request, distinct: true }, max_bytes)
-    == with_repeats_marked(drawing(text, "a,b,c", limits, request))
+    == Drawing { ..plain, tree: with_repeats_marked(plain.tree) }
 }
 
 type Sought = type_alone | cell_alone | type_and_cell
@@ -403,11 +404,10 @@ test "a subgroup's first line is the first within the limits" {
 // Compares a search to a depth with the unlimited one, cut down afterward.
 fn expect_shallow_chains(text: Str, request: Request, depth: Int, max_bytes: Int) {
   shallow =
-    lines_in(drawing(text, "a,b,c", :unlimited, request)).filter(line => line.depth() <= depth)
+    lines_in(drawing(text, "a,b,c", :unlimited, request).tree).filter(line => line.depth() <= depth)
   matches = Set.of(shallow.filter_map(line => line.columns.strip_suffix("  # match")))
   unmarked = shallow.map(line => Line { ..line, columns: line.columns.trim_suffix("  # match") })
-  found = drawing(text, "a,b,c", :steps(depth), request, max_bytes)
-    .filter(line => not line.starts_with("warning: "))
+  found = drawing(text, "a,b,c", :steps(depth), request, max_bytes).tree
   expect found[2..] == pruned(unmarked, line => matches.has(line.columns))
   expect_repeats_marked(text, :steps(depth), request, max_bytes)
 }
@@ -453,7 +453,8 @@ test "no chain is lost that goes through a mirror image's type" {
   limits: Limits = if first.number >= 195 { :both(2, 54) } else { :both(2, 15) }
   lines = lines_of(first.generators, limits)
   for group_type in Set.of(lines.map(line => line.group_type())) {
-    expect drawing(first.generators, "a,b,c", limits, Request { group_type })[2..]
-      == pruned(lines, line => line.column("type") == group_type.symbol)
+    found = drawing(first.generators, "a,b,c", limits, Request { group_type })
+    expect found.warnings == []
+    expect found.tree[2..] == pruned(lines, line => line.column("type") == group_type.symbol)
   }
 }
