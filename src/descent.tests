@@ -7,16 +7,29 @@ import ./maximal { steps_from }
 import ./notation
 import ./permutations { FiniteGroup, listed }
 
+// Walks the group's tree, and returns how many closures were computed on the way.
+fn walk_from<E>(
+  group: Closure,
+  limits: Limits,
+  target: Target?,
+  visit: fn(Node) fails E,
+  max_bytes: Int = 1 << 16,
+) -> Int {
+  var cache = Cache.new(max_bytes)
+  Descent.new(group, limits, target)
+    .walk(edit cache, Chain.starting_at(Frozen.of(group)), group.key(), visit)
+  cache.computed
+}
+
 // Lists the step indexes of every chain, in the order that they're visited.
 fn chains_from(group: Closure, limits: Limits, target: Target? = none) -> List<List<Int>> {
-  var chains = List<List<Int>>(), cache = Cache.new(1 << 20)
-  Descent.new(group, limits, target).walk(
-    edit cache,
-    Chain.starting_at(Frozen.of(group)),
-    group.key(),
-    node => chains.push(node.chain.step_indexes),
-  )
+  var chains = List<List<Int>>()
+  _ = walk_from(group, limits, target, node => chains.push(node.chain.step_indexes), 1 << 20)
   chains
+}
+
+fn expect_no_search(group: Closure, limits: Limits, target: Target) {
+  expect walk_from(group, limits, target, _ => panic("nothing matches")) == 0
 }
 
 type Depth = Int where 1 <= it <= 3
@@ -55,10 +68,8 @@ fn operations_in_block(generators: Generators, denominator: Int) -> Int {
 // A subgroup of index 2 or 4 keeps the translations by four cells, so the block repeats in it.
 test "a chain's index is how many times fewer operations its last group has" {
   input = notation.parse(each(Example.p_1, Example.c2, Example.p41, Example.r_3c).generators)
-  top = Frozen.of(Closure.of(input.generators))
   whole = operations_in_block(input.generators, input.denominator)
-  var cache = Cache.new(1 << 16)
-  Descent.new(top, :index(4)).walk(edit cache, Chain.starting_at(top), top.key(), node => {
+  _ = walk_from(Closure.of(input.generators), :index(4), none, node => {
     if node.chain.index != 3 {
       expect node.chain.index * operations_in_block(node.step.subgroup, input.denominator) == whole
     }
@@ -66,9 +77,7 @@ test "a chain's index is how many times fewer operations its last group has" {
 }
 
 test "chains that reach the same subgroup have the same key" (drawn: Drawn) {
-  top = Frozen.of(closure_of(drawn.text()))
-  var cache = Cache.new(1 << 16)
-  Descent.new(top, :index(6)).walk(edit cache, Chain.starting_at(top), top.key(), node => {
+  _ = walk_from(closure_of(drawn.text()), :index(6), none, node => {
     expect node.step.subgroup == Closure.of(node.step.subgroup).key()
   })
 }
@@ -86,11 +95,11 @@ test "a rejected step ends the walk, and isn't visited" {
 }
 
 test "a rejection at any depth ends the whole walk" {
-  top = Frozen.of(Example.p41.closure())
+  top = Example.p41.closure()
   count = chains_from(top, :index(8)).size
   for fatal in 1..=count {
-    var cache = Cache.new(1 << 16), visited = 0
-    expect Descent.new(top, :index(8)).walk(edit cache, Chain.starting_at(top), top.key(), _ => {
+    var visited = 0
+    expect walk_from(top, :index(8), none, _ => {
       visited += 1
       if visited == fatal { fail Rejection.wrong_order }
     }) fails Rejection.wrong_order
@@ -100,41 +109,28 @@ test "a rejection at any depth ends the whole walk" {
 }
 
 test "the search doesn't go below a group that's too far from the target" {
-  top = Frozen.of(Example.pm_3m.closure())
-  (group_type, limits) = each((GroupType.p1, Limits.index(47)), (GroupType.p1, Limits.depth(2)))
-  var cache = Cache.new(1 << 16)
-  Descent.new(top, limits, Target { group_type, lattice: none })
-    .walk(edit cache, Chain.starting_at(top), top.key(), _ => panic("nothing matches"))
-  expect cache.computed == 0
+  limits = each(Limits.index(47), Limits.depth(2))
+  expect_no_search(Example.pm_3m.closure(), limits, Target { group_type: :p1, lattice: none })
 }
 
 test "the search doesn't go below a group whose point group is too small" {
-  top = Frozen.of(Example.p41.closure())
-  var cache = Cache.new(1 << 16)
-  Descent.new(top, :depth(100), Target { group_type: :p3, lattice: none })
-    .walk(edit cache, Chain.starting_at(top), top.key(), _ => panic("nothing matches"))
-  expect cache.computed == 0
+  target = Target { group_type: :p3, lattice: none }
+  expect_no_search(Example.p41.closure(), :depth(100), target)
 }
 
 test "no closure is worked out for a subgroup that can't lead to the target" {
-  top = Frozen.of(Example.pm_3m.closure())
+  top = Example.pm_3m.closure()
   target = Target { group_type: :pm_3m, lattice: top.lattice.scaled(3) }
-  var cache = Cache.new(1 << 20), matches = 0
-  Descent.new(top, :unlimited, target).walk(edit cache, Chain.starting_at(top), top.key(), node => {
-    if node.is_match { matches += 1 }
-  })
-
-  expect matches == 27
-  expect cache.computed == 27
+  var marks = List<Bool>()
+  computed = walk_from(top, :unlimited, target, node => marks.push(node.is_match), 1 << 20)
+  expect marks.count(is_match => is_match) == 27
+  expect computed == 27
 }
 
 test "the search doesn't go below a group whose cell has too few steps left to grow in" {
-  top = Frozen.of(Example.pnma.closure())
+  top = Example.pnma.closure()
   target = Target { group_type: none, lattice: top.lattice.scaled(27) }
-  var cache = Cache.new(1 << 16)
-  Descent.new(top, :both(8, Int.max_value()), target)
-    .walk(edit cache, Chain.starting_at(top), top.key(), _ => panic("nothing matches"))
-  expect cache.computed == 0
+  expect_no_search(top, :both(8, Int.max_value()), target)
 }
 
 // Returns the fewest steps to each type of subgroup, by going below one real group of each type.
@@ -166,14 +162,10 @@ fn choose_type(group: Closure, choice: Int, is_wanted: fn(GroupType) -> Bool) ->
 }
 
 // The small limits come first, so that a search fails the test before it can hang it.
-fn expect_no_search(group: Closure, target: Target) {
-  top = Frozen.of(group)
+fn expect_no_search_under_any_limits(group: Closure, target: Target) {
   most = Int.max_value()
   for limits in [Limits.index(48), :depth(most), :steps(most), :both(most, most), :unlimited] {
-    var cache = Cache.new(1 << 16)
-    Descent.new(top, limits, target)
-      .walk(edit cache, Chain.starting_at(top), top.key(), _ => panic("nothing matches"))
-    expect cache.computed == 0
+    expect_no_search(group, limits, target)
   }
 }
 
@@ -185,7 +177,7 @@ test "nothing is searched for a type that no subgroup has, whatever the limits" 
   group = closure_of(first.generators)
   below = steps_to_types(group)
   group_type = choose_type(group, choice, row => not below.has(row)) else return
-  expect_no_search(group, Target { group_type, lattice: none })
+  expect_no_search_under_any_limits(group, Target { group_type, lattice: none })
 }
 
 // Returns the class of a point group and of each of its subgroups.
@@ -226,7 +218,7 @@ test "nothing is searched for a class that the rotations that keep the lattice c
     choice,
     row => not classes.has(point_group.crystal_class(closure_of(row.generators).rotations())),
   ) else return
-  expect_no_search(group, Target { group_type, lattice })
+  expect_no_search_under_any_limits(group, Target { group_type, lattice })
 }
 
 // Every group has endless large steps, so a search that tried them would never end. They could only
