@@ -1,10 +1,10 @@
 import ./closure { Generators }
-import ./lattice { Lattice }
+import ./lattice { Lattice, multiples_of }
 import ./notation
 
 // Lengths here are in halves of the cell's edges.
-const whole_cell = Lattice.multiples_of(2)
-const doubled_c = Lattice.multiples_of(4).including([2, 0, 0]).including([0, 2, 0])
+const whole_cell = multiples_of(2)
+const doubled_c = multiples_of(4).including([2, 0, 0]).including([0, 2, 0])
 
 fn generators(lattice: Lattice, text: Str) -> Generators {
   input = notation.parse(text)

@@ -1,5 +1,6 @@
 import random
 import ./examples { Drawn, Example, closure_of }
+import ./lattice { multiples_of }
 import ./notation
 
 test "the examples have the orders that the International Tables give" {
@@ -21,7 +22,7 @@ test "centerings that the generators only imply are found" {
 
 test "a rotation that doesn't keep the given lattice adds to it" {
   generators = Generators {
-    lattice: Lattice.multiples_of(2).including([1, 0, 0]),
+    lattice: multiples_of(2).including([1, 0, 0]),
     operations: notation.parse("-y,x,z").generators.operations,
   }
 

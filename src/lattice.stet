@@ -83,13 +83,6 @@ pub spec fn Lattice.as_preimage(self) -> Preimage {
 
 Lattice is Equal
 
-// Returns the lattice of the vectors whose coordinates are all multiples of `edge`.
-pub fn Lattice.multiples_of(edge: Int) -> Lattice {
-  require edge > 0
-
-  Lattice { basis: [[edge, 0, 0], [0, edge, 0], [0, 0, edge]] }
-}
-
 // Returns the lattice that has these rows as a basis.
 pub fn Lattice.with_basis(rows: Matrix) -> Lattice {
   require not exact.wide_determinant(rows).is_zero()

@@ -4,8 +4,15 @@ type SmallVector = [Coordinate; 3]
 
 fn widened(vector: SmallVector) -> Vector { [vector[0], vector[1], vector[2]] }
 
+// Returns the lattice of the vectors whose coordinates are all multiples of `edge`.
+pub fn multiples_of(edge: Int) -> Lattice {
+  require edge > 0
+
+  Lattice { basis: [[edge, 0, 0], [0, edge, 0], [0, 0, edge]] }
+}
+
 fn spanned(edge: Int, vectors: [Vector]) -> Lattice {
-  var lattice = Lattice.multiples_of(edge)
+  var lattice = multiples_of(edge)
   for vector in vectors { lattice = lattice.including(vector) }
   lattice
 }
@@ -36,8 +43,8 @@ test "a face-centered lattice has a quarter of the volume" {
   expect lattice.volume() == 2
   expect lattice.coordinates([0, 1, 1]) == [-1, 1, 1]
   expect lattice.coordinates([1, 1, 1]) is none
-  expect lattice.transformation_to(Lattice.multiples_of(2)) == [[1, 0, 0], [-1, 2, 0], [-1, 0, 2]]
-  expect Lattice.multiples_of(2).transformation_to(lattice) is none
+  expect lattice.transformation_to(multiples_of(2)) == [[1, 0, 0], [-1, 2, 0], [-1, 0, 2]]
+  expect multiples_of(2).transformation_to(lattice) is none
 }
 
 test "a lattice has just the sums of its vectors" (
