@@ -1,9 +1,9 @@
 // Works out a whole space group from its generators.
 part proofs/closure, proofs/key
 
-import ./cosets { Cosets }
+import ./proofs/cosets { Cosets }
 import ./exact { Matrix, Vector }
-import ./geometry { Motion, Point, linear, origin, point, translation }
+import ./proofs/geometry { Motion, Point, linear, origin, point, translation }
 import ./lattice { Lattice }
 import ./operation { Operation }
 import ./point_group

@@ -1,7 +1,7 @@
 // Integer vectors and matrices in three dimensions. The input decides how large the numbers get, so
 // every result is either exact or an Overflow.
 import big
-import ./geometry { linear, point }
+import ./proofs/geometry { linear, point }
 
 pub type Vector = [Int; 3]
 

@@ -1,7 +1,7 @@
 part proofs/lattice
 
 import ./exact { Matrix, Vector }
-import ./geometry { Linear, Point, linear, origin, point }
+import ./proofs/geometry { Linear, Point, linear, origin, point }
 
 // A lattice of translations. Its basis is in Hermite normal form, so equal lattices have equal
 // bases: the rows are (p, 0, 0), (s, q, 0) and (t, u, r), with 0 <= s, t < p and 0 <= u < q.

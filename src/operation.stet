@@ -1,5 +1,5 @@
 import ./exact { Matrix, Vector }
-import ./geometry { Motion, linear, point }
+import ./proofs/geometry { Motion, linear, point }
 
 // The symmetry operation that takes a point x to rotation * x + translation. As usual in
 // crystallography, a "rotation" may also be a mirror or a rotoinversion.

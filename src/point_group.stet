@@ -2,7 +2,7 @@
 part proofs/point_group
 
 import ./exact { Matrix }
-import ./geometry { linear }
+import ./proofs/geometry { linear }
 
 // A subgroup of a point group, with its canonical generators.
 pub data Subgroup { generators: List<Matrix>, rotations: Set<Matrix> }

@@ -1,5 +1,5 @@
 // Points and linear maps for claims to use. Their numbers have no limit, and none of this is built.
-import ./exact { Matrix, Vector }
+import ../exact { Matrix, Vector }
 
 pub spec data Point { x: Int, y: Int, z: Int }
 
