@@ -1,12 +1,12 @@
 // Works out a whole space group from its generators.
 part proofs/closure, proofs/key
 
-import ./proofs/cosets { Cosets }
 import ./exact { Matrix, Vector }
-import ./proofs/geometry { Motion, Point, linear, origin, point, translation }
 import ./lattice { Lattice }
 import ./operation { Operation }
 import ./point_group
+import ./proofs/cosets { Cosets }
+import ./proofs/geometry { Motion, Point, linear, origin, point, translation }
 
 // The order of m-3m. No finite group of integer matrices in three dimensions is larger.
 const max_order = 48

@@ -1,6 +1,6 @@
 import ./chain { Rejection }
-import ./examples { Drawn, Example, closure_of, mirrored }
 import ./exact { Matrix }
+import ./examples { Drawn, Example, closure_of, mirrored }
 import ./fingerprint
 import ./group_type { GroupType }
 import ./maximal { steps_from }

@@ -5,8 +5,8 @@ import ./exact { Matrix, Vector }
 import ./examples { closure_of }
 import ./notation
 import ./operation { Operation }
-import ./point_group
 import ./permutations
+import ./point_group
 
 test "the types are numbered from 1 to 230" {
   expect GroupType.all.map(group_type => group_type.number) == List.filled_by(230, at => at + 1)

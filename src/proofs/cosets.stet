@@ -1,7 +1,7 @@
 // Infinite sets of symmetry operations, for claims to use, and what it means for one to be closed.
-import ./geometry { Linear, Motion, Point, linear, origin, point, translation }
 import ../lattice { Lattice, Preimage }
 import ../operation { Operation }
+import ./geometry { Linear, Motion, Point, linear, origin, point, translation }
 
 // Stands for each of the operations followed by each translation of the lattice. It needn't be a
 // group. If two operations have one rotation, only the first counts.
