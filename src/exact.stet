@@ -8,6 +8,9 @@ pub type Vector = [Int; 3]
 // A matrix is its three rows.
 pub type Matrix = [Vector; 3]
 
+// A vector whose numbers have no limit, for work that mustn't overflow.
+pub type WideVector = [big.Integer; 3]
+
 pub data Overflow {}
 
 pub const zero: Vector = [0, 0, 0]
@@ -101,4 +104,30 @@ fn wide_term(m: Matrix, column: Int, left: Int, right: Int) -> big.Integer {
   down = big.Integer.from_int(m[1][left]).mul_int(m[2][right])
   up = big.Integer.from_int(m[1][right]).mul_int(m[2][left])
   down.sub(up).mul_int(m[0][column])
+}
+
+pub fn widened(vector: Vector) -> WideVector {
+  [
+    big.Integer.from_int(vector[0]),
+    big.Integer.from_int(vector[1]),
+    big.Integer.from_int(vector[2]),
+  ]
+}
+
+// Returns the matrix times a column vector, however large that is.
+pub fn wide_apply(matrix: Matrix, vector: WideVector) -> WideVector {
+  [wide_dot(matrix[0], vector), wide_dot(matrix[1], vector), wide_dot(matrix[2], vector)]
+}
+
+fn wide_dot(row: Vector, vector: WideVector) -> big.Integer {
+  var sum = big.Integer.from_int(0)
+  for axis, entry in row {
+    if entry != 0 { sum = sum.add(vector[axis].mul_int(entry)) }
+  }
+
+  sum
+}
+
+pub fn wide_divide(number: big.Integer, divisor: Int) -> big.Division {
+  number.div_rem_floor(big.Integer.from_int(divisor)) else panic("the divisor isn't zero")
 }

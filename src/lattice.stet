@@ -1,6 +1,7 @@
 part proofs/lattice
 
-import ./exact { Matrix, Vector }
+import big
+import ./exact { Matrix, Vector, WideVector }
 import ./proofs/geometry { Linear, Point, linear, origin, point }
 
 // A lattice of translations. Its basis is in Hermite normal form, so equal lattices have equal
@@ -220,6 +221,32 @@ pub fn Lattice.coordinates(self, vector: Vector) -> Vector? {
   }
 
   if rest == exact.zero { coordinates } else { none }
+}
+
+// The same as `coordinates`, for numbers of any size.
+pub fn Lattice.wide_coordinates(self, take vector: WideVector) -> WideVector? {
+  // From the last axis to the first, what's left of the vector gives way to its coordinate.
+  var parts = vector
+  for axis in reverse 0..3 {
+    if parts[axis].is_zero() { continue }
+
+    edge = @basis[axis]
+    big.Division { quotient: count, remainder } = exact.wide_divide(parts[axis], edge[axis])
+    if not remainder.is_zero() { return none }
+
+    for earlier in 0..axis {
+      parts[earlier] = parts[earlier].sub(count.mul_int(edge[earlier]))
+    }
+
+    parts[axis] = count
+  }
+
+  parts
+}
+
+// Returns whether the rotation takes the lattice to itself. It can't overflow.
+pub fn Lattice.is_kept_by(self, rotation: Matrix) -> Bool {
+  @basis.all(edge => @wide_coordinates(exact.wide_apply(rotation, exact.widened(edge))) is not none)
 }
 
 // Returns the coordinates of each row, or none unless they're all in the lattice.

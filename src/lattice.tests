@@ -86,3 +86,10 @@ test "a lattice's own basis gives it back, even if its volume outgrows 64 bits" 
   basis: Matrix = [[edge, 0, 0], [edge - 1, edge, 0], [edge - 2, edge - 1, edge]]
   expect Lattice.with_basis(basis).basis == basis
 }
+
+test "a fourfold axis keeps a square net and not an oblong one, however large they are" {
+  fourfold: Matrix = [[0, -1, 0], [1, 0, 0], [0, 0, 1]]
+  edge = each(2, Int.max_value())
+  expect multiples_of(edge).is_kept_by(fourfold)
+  expect not Lattice.with_basis([[edge, 0, 0], [0, 1, 0], [0, 0, 1]]).is_kept_by(fourfold)
+}

@@ -8,14 +8,12 @@
 // nths.
 import big
 import ./closure { Closure, Generators }
-import ./exact { Matrix, Vector }
+import ./exact { Matrix, Vector, WideVector }
 import ./lattice { Lattice }
 import ./operation { Operation }
 
 // Every point group's order divides 48, so this keeps a translation modulo 12 cells.
 pub const modulus = 12 * 48
-
-type WideVector = [big.Integer; 3]
 
 // Returns one operation for each rotation, with the identity first. `key` is the group's canonical
 // generators. The translations are in nths, and all the numbers are residues of the modulus.
@@ -46,12 +44,14 @@ fn total_along(axis: Int, group: Closure) -> big.Integer {
 // `total` is n times the new origin.
 fn rewritten(operation: Operation, group: Closure, total: WideVector) -> Operation {
   images = group.lattice.basis.map(
-    vector => coordinates(group.lattice, image(operation.rotation, widened(vector)))
-      else panic("a group's rotations keep its lattice")
+    vector => coordinates(
+      group.lattice,
+      exact.wide_apply(operation.rotation, exact.widened(vector)),
+    ) else panic("a group's rotations keep its lattice")
   )
 
-  var shift = image(operation.rotation, total)
-  for axis, part in widened(operation.translation) {
+  var shift = exact.wide_apply(operation.rotation, total)
+  for axis, part in exact.widened(operation.translation) {
     shift[axis] = shift[axis].sub(total[axis]).add(part.mul_int(group.order()))
   }
 
@@ -61,55 +61,17 @@ fn rewritten(operation: Operation, group: Closure, total: WideVector) -> Operati
   }
 }
 
-fn widened(vector: Vector) -> WideVector {
-  [
-    big.Integer.from_int(vector[0]),
-    big.Integer.from_int(vector[1]),
-    big.Integer.from_int(vector[2]),
-  ]
-}
-
-fn image(rotation: Matrix, vector: WideVector) -> WideVector {
-  [wide_dot(rotation[0], vector), wide_dot(rotation[1], vector), wide_dot(rotation[2], vector)]
-}
-
-fn wide_dot(row: Vector, vector: WideVector) -> big.Integer {
-  var sum = big.Integer.from_int(0)
-  for axis, entry in row {
-    if entry != 0 { sum = sum.add(vector[axis].mul_int(entry)) }
-  }
-
-  sum
-}
-
-// Returns the residues of a vector's coordinates in the lattice's triangular basis, or none if it
-// isn't in the lattice.
+// Returns the residues of a vector's coordinates in the lattice's basis, or none if it isn't in the
+// lattice.
 fn coordinates(lattice: Lattice, take vector: WideVector) -> Vector? {
-  var rest = vector, residues = exact.zero
-  for axis in reverse 0..3 {
-    if rest[axis].is_zero() { continue }
-
-    edge = lattice.basis[axis]
-    big.Division { quotient: count, remainder } = divided(rest[axis], edge[axis])
-    if not remainder.is_zero() { return none }
-
-    for earlier in 0..axis {
-      rest[earlier] = rest[earlier].sub(count.mul_int(edge[earlier]))
-    }
-
-    residues[axis] = divided(count, modulus).remainder.to_int() else panic("a residue is small")
+  var residues = exact.zero
+  for axis, count in try lattice.wide_coordinates(vector) {
+    if count.is_zero() { continue }
+    residues[axis] =
+      exact.wide_divide(count, modulus).remainder.to_int() else panic("a residue is small")
   }
 
   residues
-}
-
-// Returns whether the rotation takes the lattice to itself.
-pub fn keeps(rotation: Matrix, lattice: Lattice) -> Bool {
-  lattice.basis.all(vector => coordinates(lattice, image(rotation, widened(vector))) is not none)
-}
-
-fn divided(number: big.Integer, divisor: Int) -> big.Division {
-  number.div_rem_floor(big.Integer.from_int(divisor)) else panic("the divisor isn't zero")
 }
 
 // These take residues, or other numbers as small, and return residues.

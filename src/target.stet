@@ -8,7 +8,6 @@ import ./group_type { GroupType }
 import ./lattice { Lattice }
 import ./notation { CenteredCell }
 import ./point_group
-import ./residues
 
 // What the user asked for, which may be nothing. `distinct` asks for repeated matches to be marked.
 pub data Request {
@@ -48,7 +47,7 @@ pub fn Target.is_met_by(self, lattice: Lattice, group_type: GroupType?) -> Bool 
 // group's rotations that keep the target's, and this returns that subgroup's type.
 pub fn Target.enclosing_type(self, group: Closure) -> GroupType {
   lattice = @lattice else group.lattice
-  rotations = group.rotations().filter(rotation => residues.keeps(rotation, lattice))
+  rotations = group.rotations().filter(rotation => lattice.is_kept_by(rotation))
   key = group.generators_over(point_group.canonical_generators(rotations))
 
   // The whole group encloses a match too, and looking ahead mustn't cost the user an answer.
