@@ -3,6 +3,7 @@ import scan
 import ./centering { Centering }
 import ./closure { Generators }
 import ./exact { Matrix, Vector }
+import ./fraction { Fraction, FractionVector }
 import ./lattice { Lattice }
 import ./operation { Operation }
 
@@ -34,16 +35,11 @@ pub data BadGenerator { line: Int, text: Text, mistake: Mistake }
 pub data NoGenerators {}
 pub data BadCell { mistake: Mistake }
 
-// A fraction in lowest terms, with a positive denominator.
-data Fraction { numerator: Int, denominator: Int }
-
 // One part of a triplet, such as "x-y+1/3".
 data Coordinate { coefficients: Vector, constant: Fraction }
 
-type Triplet = [Coordinate; 3]
-
-// One vector of a cell, such as "1/2a+3/2b".
-type Edge = [Fraction; 3]
+// A generator as it was written, before the run's denominator is known.
+data Triplet { rotation: Matrix, translation: FractionVector }
 
 const digits = ascii_set("0123456789")
 const coordinate_names = ["x", "y", "z"]
@@ -69,9 +65,14 @@ pub fn parse(text: Str, cell: Cell = unit_cell) -> Input {
 
   if triplets.is_empty() { fail NoGenerators {} }
 
-  denominator = least_common_multiple(common_denominator(triplets), cell.denominator)
+  own_denominator = fraction.common_denominator(triplets.map(triplet => triplet.translation))
+  denominator = fraction.least_common_multiple(own_denominator, cell.denominator)
   edges = exact.scale_rows(denominator / cell.denominator, cell.edges)
-  operations = triplets.map(triplet => operation_of(triplet, denominator))
+  operations = triplets.map(triplet => Operation {
+    rotation: triplet.rotation,
+    translation: fraction.numerators_over(triplet.translation, denominator),
+  })
+
   Input {
     generators: Generators { lattice: Lattice.with_basis(edges), operations },
     cell: edges,
@@ -87,15 +88,16 @@ fn with_line_feeds(text: Str) -> Text {
 }
 
 fn parse_triplet(text: Str) -> Triplet {
-  [x, y, z] = text.split(',').list() else fail Mistake.not_a_triplet
-  triplet = [parse_coordinate(x), parse_coordinate(y), parse_coordinate(z)]
-  if exact.determinant(rotation_of(triplet)) is not 1 | -1 { fail Mistake.changes_volume }
-  triplet
+  [first, second, third] = text.split(',').list() else fail Mistake.not_a_triplet
+  (x, y, z) = (parse_coordinate(first), parse_coordinate(second), parse_coordinate(third))
+  rotation = [x.coefficients, y.coefficients, z.coefficients]
+  if exact.determinant(rotation) is not 1 | -1 { fail Mistake.changes_volume }
+  Triplet { rotation, translation: [x.constant, y.constant, z.constant] }
 }
 
 fn parse_coordinate(text: Str) -> Coordinate {
   var input = scan.new(text)
-  var coordinate = Coordinate { coefficients: exact.zero, constant: fraction(0, 1) }
+  var coordinate = Coordinate { coefficients: exact.zero, constant: fraction.zero }
   var sign = parse_sign(edit input) else 1
   loop {
     coordinate.add_term(sign, edit input)
@@ -118,21 +120,19 @@ fn Coordinate.add_term(edit self, sign: Int, edit input: scan.Scanner) {
 
   numerator = number else fail Mistake.bad_term
   denominator = parse_denominator(edit input) else fail Mistake.bad_term
-  @constant = @constant.plus(fraction(sign * numerator, denominator))
+  @constant = @constant.plus(Fraction(sign * numerator, denominator))
 }
 
 // Reads three vectors as `basis_text` writes them, such as "a,1/2a+3/2b,c".
 pub fn parse_cell(text: Str) -> Cell {
   [a, b, c] = parse_edges(text.lower_ascii()) catch Mistake(mistake) { fail BadCell { mistake } }
 
-  var denominator = 1
-  for edge in [a, b, c] {
-    for part in edge {
-      denominator = least_common_multiple(denominator, part.denominator)
-    }
-  }
-
-  edges = [edge_over(a, denominator), edge_over(b, denominator), edge_over(c, denominator)]
+  denominator = fraction.common_denominator([a, b, c])
+  edges = [
+    fraction.numerators_over(a, denominator),
+    fraction.numerators_over(b, denominator),
+    fraction.numerators_over(c, denominator),
+  ]
   if exact.wide_determinant(edges).is_zero() { fail BadCell { mistake: :no_volume } }
   Cell { edges, denominator }
 }
@@ -163,15 +163,15 @@ pub fn CenteredCell.lattice_over(self, denominator: Int) -> Lattice? {
   lattice
 }
 
-fn parse_edges(text: Str) -> [Edge; 3] {
+fn parse_edges(text: Str) -> [FractionVector; 3] {
   [a, b, c] = text.split(',').list() else fail Mistake.not_a_basis
   [parse_edge(a), parse_edge(b), parse_edge(c)]
 }
 
-fn parse_edge(text: Str) -> Edge {
+fn parse_edge(text: Str) -> FractionVector {
   if text.is_blank() { fail Mistake.not_a_basis }
 
-  var input = scan.new(text), edge = [fraction(0, 1); 3]
+  var input = scan.new(text), edge = [fraction.zero; 3]
   var sign = parse_sign(edit input) else 1
   loop {
     add_edge_term(edit edge, sign, edit input)
@@ -181,11 +181,11 @@ fn parse_edge(text: Str) -> Edge {
 }
 
 // Reads a term such as "a", "2b" or "1/2c", whose sign has been read already.
-fn add_edge_term(edit edge: Edge, sign: Int, edit input: scan.Scanner) {
-  var factor = fraction(sign, 1)
+fn add_edge_term(edit edge: FractionVector, sign: Int, edit input: scan.Scanner) {
+  var factor = Fraction(sign, 1)
   if parse_number(edit input) is some(numerator) {
     denominator = parse_denominator(edit input) else fail Mistake.bad_edge_term
-    factor = fraction(sign * numerator, denominator)
+    factor = Fraction(sign * numerator, denominator)
   }
 
   if input.eat(".") { fail Mistake.decimal }
@@ -198,10 +198,6 @@ fn add_edge_term(edit edge: Edge, sign: Int, edit input: scan.Scanner) {
   }
 
   fail Mistake.bad_edge_term
-}
-
-fn edge_over(edge: Edge, denominator: Int) -> Vector {
-  [edge[0].over(denominator), edge[1].over(denominator), edge[2].over(denominator)]
 }
 
 // Reads what follows a numerator. Returns 1 if there's no slash, and none if no number follows it.
@@ -223,50 +219,12 @@ fn parse_number(edit input: scan.Scanner) -> Int? {
   number
 }
 
-fn fraction(numerator: Int, denominator: Int) -> Fraction {
-  common = numerator.gcd(denominator)
-  Fraction { numerator: numerator / common, denominator: denominator / common }
-}
-
-fn Fraction.plus(self, other: Fraction) -> Fraction {
-  common = least_common_multiple(@denominator, other.denominator)
-  fraction(exact.multiply_add(1, @over(common), other.over(common)), common)
-}
-
-// Returns the numerator that this fraction has over a multiple of its denominator.
-fn Fraction.over(self, denominator: Int) -> Int {
-  exact.multiply(@numerator, denominator / @denominator)
-}
-
-fn least_common_multiple(a: Int, b: Int) -> Int { exact.multiply(a / a.gcd(b), b) }
-
-fn common_denominator(triplets: [Triplet]) -> Int {
-  var common = 1
-  for triplet in triplets {
-    for coordinate in triplet {
-      common = least_common_multiple(common, coordinate.constant.denominator)
-    }
-  }
-
-  common
-}
-
-fn rotation_of(triplet: Triplet) -> Matrix {
-  [triplet[0].coefficients, triplet[1].coefficients, triplet[2].coefficients]
-}
-
-fn operation_of(triplet: Triplet, denominator: Int) -> Operation {
-  var translation = exact.zero
-  for axis, coordinate in triplet { translation[axis] = coordinate.constant.over(denominator) }
-  Operation { rotation: rotation_of(triplet), translation }
-}
-
 // Writes an operation as a triplet, such as "-y,x,z+1/2".
 pub fn operation_text(operation: Operation, denominator: Int) -> Text {
   var parts = List<Text>()
   for axis, row in operation.rotation {
     var sum = sum_text(row, 1, coordinate_names)
-    append_term(edit sum, fraction(operation.translation[axis], denominator), "")
+    append_term(edit sum, Fraction(operation.translation[axis], denominator), "")
     parts.push(sum)
   }
 
@@ -281,7 +239,7 @@ pub fn basis_text(basis: Matrix, denominator: Int = 1) -> Text {
 fn sum_text(numerators: Vector, denominator: Int, names: [Str]) -> Text {
   var sum = ""
   for axis, name in names {
-    append_term(edit sum, fraction(numerators[axis], denominator), name)
+    append_term(edit sum, Fraction(numerators[axis], denominator), name)
   }
 
   sum
