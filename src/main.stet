@@ -5,6 +5,7 @@ import io
 import settings
 import system
 import ./cache { Cache }
+import ./cell { Cell }
 import ./chain
 import ./closure
 import ./descent { Limits, Positive }
@@ -107,7 +108,7 @@ fn Options.request(self) -> Request {
   Request { group_type, cell, distinct: @distinct }
 }
 
-fn read_generators(file: cli.File?, cell: notation.Cell) -> notation.Input {
+fn read_generators(file: cli.File?, cell: Cell) -> notation.Input {
   notation.parse(io.reader_or_stdin(file?.path()).read_all().utf8_lossy(), cell)
 }
 

@@ -1,6 +1,7 @@
 // Reads and writes the notation of the International Tables, such as "-y,x-y,z+1/3".
 import scan
-import ./centering { Centering }
+import ./cell { Cell, CenteredCell, unit_cell }
+import ./centering
 import ./closure { Generators }
 import ./exact { Matrix, Vector }
 import ./fraction { Fraction, FractionVector }
@@ -11,13 +12,6 @@ import ./operation { Operation }
 // denominator of their translations, which is the same for all the sets of generators of one group.
 // `cell` has the edges as they were given, where the generators' lattice has them in normal form.
 pub data Input { generators: Generators, cell: Matrix, denominator: Int }
-
-// Three vectors that have a volume. They're the rows, over their least common denominator.
-pub type Cell { edges: Matrix, denominator: Int }
-
-pub type CenteredCell { centering: Centering, cell: Cell }
-
-const unit_cell = Cell { edges: exact.identity, denominator: 1 }
 
 pub table Mistake | message: Str {
   not_a_triplet   | "expected three coordinates, as in -y,x,z+1/2"
@@ -67,7 +61,7 @@ pub fn parse(text: Str, cell: Cell = unit_cell) -> Input {
 
   own_denominator = fraction.common_denominator(triplets.map(triplet => triplet.translation))
   denominator = fraction.least_common_multiple(own_denominator, cell.denominator)
-  edges = exact.scale_rows(denominator / cell.denominator, cell.edges)
+  edges = cell.edges_over(denominator)
   operations = triplets.map(triplet => Operation {
     rotation: triplet.rotation,
     translation: fraction.numerators_over(triplet.translation, denominator),
@@ -125,16 +119,9 @@ fn Coordinate.add_term(edit self, sign: Int, edit input: scan.Scanner) {
 
 // Reads three vectors as `basis_text` writes them, such as "a,1/2a+3/2b,c".
 pub fn parse_cell(text: Str) -> Cell {
-  [a, b, c] = parse_edges(text.lower_ascii()) catch Mistake(mistake) { fail BadCell { mistake } }
-
-  denominator = fraction.common_denominator([a, b, c])
-  edges = [
-    fraction.numerators_over(a, denominator),
-    fraction.numerators_over(b, denominator),
-    fraction.numerators_over(c, denominator),
-  ]
-  if exact.wide_determinant(edges).is_zero() { fail BadCell { mistake: :no_volume } }
-  Cell { edges, denominator }
+  edges = parse_edges(text.lower_ascii()) catch Mistake(mistake) { fail BadCell { mistake } }
+  cell = Cell.of(edges) else fail BadCell { mistake: :no_volume }
+  cell
 }
 
 // Reads a cell that may have a centering's letter and a colon first, as in "I:a-b,a+b,2c".
@@ -145,22 +132,6 @@ pub fn parse_centered_cell(text: Str) -> CenteredCell {
   named = centering.centering_named(letter.trim().lower_ascii())
     else fail BadCell { mistake: :bad_centering }
   CenteredCell { centering: named, cell: parse_cell(vectors) }
-}
-
-// Returns the lattice of the cell's edges and its centering, counted over this denominator. Returns
-// none if some translation of it isn't a whole number of those parts.
-pub fn CenteredCell.lattice_over(self, denominator: Int) -> Lattice? {
-  if denominator % @cell.denominator != 0 { return none }
-
-  edges = exact.scale_rows(denominator / @cell.denominator, @cell.edges)
-  var lattice = Lattice.with_basis(edges)
-  for sixths in @centering.sixths {
-    [x, y, z] = exact.apply(exact.transpose(edges), sixths)
-    if x % 6 != 0 or y % 6 != 0 or z % 6 != 0 { return none }
-    lattice = lattice.including([x / 6, y / 6, z / 6])
-  }
-
-  lattice
 }
 
 fn parse_edges(text: Str) -> [FractionVector; 3] {

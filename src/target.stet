@@ -1,12 +1,12 @@
 // What a search is looking for.
 part proofs/target
 
+import ./cell { CenteredCell }
 import ./closure { Closure }
 import ./exact
 import ./fingerprint
 import ./group_type { GroupType }
 import ./lattice { Lattice }
-import ./notation { CenteredCell }
 import ./point_group
 
 // What the user asked for, which may be nothing. `distinct` asks for repeated matches to be marked.
