@@ -90,14 +90,9 @@ fn parse_triplet(text: Str) -> Triplet {
 }
 
 fn parse_coordinate(text: Str) -> Coordinate {
-  var input = scan.new(text)
   var coordinate = Coordinate { coefficients: exact.zero, constant: fraction.zero }
-  var sign = parse_sign(edit input) else 1
-  loop {
-    coordinate.add_term(sign, edit input)
-    if input.skip_to_token() is none { return coordinate }
-    sign = parse_sign(edit input) else fail Mistake.bad_term
-  }
+  parse_sum(text, :bad_term, (sign, edit input) => coordinate.add_term(sign, edit input))
+  coordinate
 }
 
 // Reads a term such as "x", "2y" or "1/2", whose sign has been read already.
@@ -105,11 +100,9 @@ fn Coordinate.add_term(edit self, sign: Int, edit input: scan.Scanner) {
   number = parse_number(edit input)
   if input.eat(".") { fail Mistake.decimal }
 
-  for axis, name in coordinate_names {
-    if input.eat_token(name) {
-      @coefficients[axis] = exact.multiply_add(sign, number else 1, @coefficients[axis])
-      return
-    }
+  if parse_axis(edit input, coordinate_names) is some(axis) {
+    @coefficients[axis] = exact.multiply_add(sign, number else 1, @coefficients[axis])
+    return
   }
 
   numerator = number else fail Mistake.bad_term
@@ -139,16 +132,13 @@ fn parse_edges(text: Str) -> [FractionVector; 3] {
   [parse_edge(a), parse_edge(b), parse_edge(c)]
 }
 
+// Reads one vector of a cell, such as "1/2a+3/2b".
 fn parse_edge(text: Str) -> FractionVector {
   if text.is_blank() { fail Mistake.not_a_basis }
 
-  var input = scan.new(text), edge = [fraction.zero; 3]
-  var sign = parse_sign(edit input) else 1
-  loop {
-    add_edge_term(edit edge, sign, edit input)
-    if input.skip_to_token() is none { return edge }
-    sign = parse_sign(edit input) else fail Mistake.bad_edge_term
-  }
+  var edge = [fraction.zero; 3]
+  parse_sum(text, :bad_edge_term, (sign, edit input) => add_edge_term(edit edge, sign, edit input))
+  edge
 }
 
 // Reads a term such as "a", "2b" or "1/2c", whose sign has been read already.
@@ -161,14 +151,29 @@ fn add_edge_term(edit edge: FractionVector, sign: Int, edit input: scan.Scanner)
 
   if input.eat(".") { fail Mistake.decimal }
 
-  for axis, name in axis_names {
-    if input.eat_token(name) {
-      edge[axis] = edge[axis].plus(factor)
-      return
-    }
+  axis = parse_axis(edit input, axis_names) else fail Mistake.bad_edge_term
+  edge[axis] = edge[axis].plus(factor)
+}
+
+// Reads terms that have signs between them. `parse_term` gets each one's sign, and reads the rest
+// of it. Anything but a sign after a term is refused as `bad_term`.
+fn parse_sum<E>(text: Str, bad_term: Mistake, parse_term: fn(Int, edit scan.Scanner) fails E) {
+  var input = scan.new(text)
+  var sign = parse_sign(edit input) else 1
+  loop {
+    parse_term(sign, edit input)
+    if input.skip_to_token() is none { return }
+    sign = parse_sign(edit input) else fail bad_term
+  }
+}
+
+// Reads one of the three names, and returns its position.
+fn parse_axis(edit input: scan.Scanner, names: [Str; 3]) -> Int? {
+  for axis, name in names {
+    if input.eat_token(name) { return axis }
   }
 
-  fail Mistake.bad_edge_term
+  none
 }
 
 // Reads what follows a numerator. Returns 1 if there's no slash, and none if no number follows it.
