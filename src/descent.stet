@@ -8,162 +8,12 @@ import ./exact
 import ./fingerprint
 import ./group_type { GroupType }
 import ./lattice { Lattice }
+import ./limits { Limits, usual_step_index }
 import ./maximal
 import ./point_group { Catalog }
 import ./step { Step }
 import ./target { Target }
 import ./type_graph { Distances }
-
-// A space group has infinitely many maximal subgroups, but above this index they're all isomorphic
-// to it.
-pub const usual_step_index = 4
-
-pub type Positive = Int where it >= 1
-
-// `index` limits a chain's total index. With `depth` alone, each step is limited to
-// `usual_step_index`, and `steps` is a depth with no such limit. That and an unlimited descent only
-// end if the target has a lattice.
-pub type Limits =
-  | depth(Positive)
-  | steps(Positive)
-  | index(Positive)
-  | both(depth: Positive, index: Positive)
-  | unlimited
-
-// Whether a chain of this depth and total index, whose last step has `step_index`, is wanted.
-pub spec fn Limits.allows(self, chain_depth: Int, chain_index: Int, step_index: Int) -> Bool {
-  match self {
-    :depth(depth) => chain_depth <= depth and step_index <= 4
-    :steps(depth) => chain_depth <= depth and step_index <= Int.max_value()
-    :index(index) => chain_index <= index
-    :both(depth, index) => chain_depth <= depth and chain_index <= index
-    :unlimited => step_index <= Int.max_value()
-  }
-}
-
-// Returns the largest index that a chain's next step may have. It's 1 if the chain has to end.
-pub fn Limits.max_step_index(self, chain_depth: Int, chain_index: Int) -> Int {
-  claim every next: Int {
-    if next >= 2 and chain_index >= 1 {
-      (next <= result) == @allows(chain_depth + 1, chain_index * next, next)
-    }
-  }
-
-  match self {
-    :depth(depth) | :steps(depth) | :both(depth, _) if chain_depth >= depth => 1
-    :depth(_) => usual_step_index
-    :index(index) | :both(_, index) => index / chain_index
-    :steps(_) | :unlimited => Int.max_value()
-  }
-}
-
-// Returns how many more steps a chain may have, or none if its depth has no limit.
-fn Limits.steps_left(self, chain_depth: Int) -> Int? {
-  claim every depth: Int, index: Int, step: Int {
-    if result is some(left) and @allows(depth, index, step) { depth - chain_depth <= left }
-  }
-
-  match self {
-    :depth(depth) | :steps(depth) | :both(depth, _) => depth - chain_depth
-    :index(_) | :unlimited => none
-  }
-}
-
-// Returns a limit on how many times larger a chain's index can still get, or none if there's no
-// such limit within 64 bits.
-pub fn Limits.max_growth(self, chain_depth: Int, chain_index: Int) -> Int? {
-  match self {
-    :depth(depth) => usual_step_index.checked_pow(depth - chain_depth)
-    :steps(depth) => if chain_depth >= depth { 1 } else { none }
-    :index(_) | :both(_, _) => @max_step_index(chain_depth, chain_index)
-    :unlimited => none
-  }
-}
-
-// Returns true only if the limits allow every way for a chain's index to get `growth` times larger.
-fn Limits.allows_any_steps(self, chain_depth: Int, chain_index: Int, growth: Int) -> Bool {
-  if growth > @max_step_index(chain_depth, chain_index) { return false }
-
-  match self {
-    // Each step at least doubles the index, so a small growth leaves no room for a step too many.
-    :depth(depth) | :steps(depth) | :both(depth, _) => {
-      least = 2.checked_pow(depth - chain_depth) else return true
-      growth / 2 < least
-    }
-    :index(_) | :unlimited => true
-  }
-}
-
-// Whether a chain that goes on by steps of these indexes is wanted all the way.
-spec fn Limits.allows_all(self, chain_depth: Int, chain_index: Int, steps: [Int]) -> Bool {
-  first = steps.first() else return true
-  first >= 2
-    and @allows(chain_depth + 1, chain_index * first, first)
-    and @allows_all(chain_depth + 1, chain_index * first, steps[1..])
-}
-
-spec fn growth_by(steps: [Int]) -> Int {
-  first = steps.first() else return 1
-  first * growth_by(steps[1..])
-}
-
-// No chain within the limits grows by more than `max_growth`, so none is lost by relying on it.
-pub proof fn growth_is_within_max(limits: Limits, depth: Int, index: Int, steps: [Int]) {
-  require depth >= 0, index >= 1, steps.size >= 1, limits.allows_all(depth, index, steps)
-  claim if limits.max_growth(depth, index) is some(most) { growth_by(steps) <= most }
-
-  growth_is_limited(limits, depth, index, steps)
-}
-
-proof fn growth_is_limited(limits: Limits, depth: Int, index: Int, steps: [Int]) {
-  require index >= 1, steps.size >= 1, limits.allows_all(depth, index, steps)
-  claim growth_by(steps) >= 1
-  claim match limits {
-    :depth(last) => depth < last and growth_by(steps) <= usual_step_index.power(last - depth)
-    :steps(last) => depth < last
-    :index(total) => index * growth_by(steps) <= total
-    :both(last, total) => depth < last and index * growth_by(steps) <= total
-    :unlimited => true
-  }
-
-  if steps.size > 1 {
-    growth_is_limited(limits, depth + 1, index * steps[0], steps[1..])
-  }
-}
-
-// Where `allows_any_steps` says so, a chain is within the limits whichever steps it goes on by. So
-// relying on it never lets a chain that's left out of the tree make a match into a repeat.
-pub proof fn any_steps_are_allowed(limits: Limits, depth: Int, index: Int, steps: [Int]) {
-  require depth >= 0, index >= 1, every step in steps { step >= 2 }
-  claim every growth: Int {
-    if growth == growth_by(steps) and limits.allows_any_steps(depth, index, growth) {
-      limits.allows_all(depth, index, steps)
-    }
-  }
-
-  small_growth_is_allowed(limits, depth, index, steps)
-}
-
-proof fn small_growth_is_allowed(limits: Limits, depth: Int, index: Int, steps: [Int]) {
-  require index >= 1, every step in steps { step >= 2 }
-
-  spec growth = growth_by(steps)
-  claim growth >= 1 and (steps.size == 0 or growth >= 2)
-  claim limits.allows_all(depth, index, steps) or not match limits {
-    :depth(last) =>
-      depth < last and growth / 2 < 2.power(last - depth) and growth <= usual_step_index
-    :steps(last) =>
-      depth < last and growth / 2 < 2.power(last - depth) and growth <= Int.max_value()
-    :index(total) => index * growth <= total
-    :both(last, total) =>
-      depth < last and growth / 2 < 2.power(last - depth) and index * growth <= total
-    :unlimited => growth <= Int.max_value()
-  }
-
-  if steps.size > 0 {
-    small_growth_is_allowed(limits, depth + 1, index * steps[0], steps[1..])
-  }
-}
 
 // A subgroup in the tree. `step` is the last of `chain`. A repeat is a match whose subgroup has
 // been visited before, and only a descent that finds repeats has any.

@@ -8,9 +8,9 @@ import ./cache { Cache }
 import ./cell { Cell }
 import ./chain
 import ./closure
-import ./descent { Limits, Positive }
 import ./exact
 import ./group_type { GroupType }
+import ./limits { Limits, Positive }
 import ./notation
 import ./target { Request }
 import ./tree

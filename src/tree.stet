@@ -3,9 +3,10 @@ import ./cache { Cache }
 import ./centering
 import ./chain { Chain }
 import ./closure { Closure, Generators }
-import ./descent { Descent, Limits, Node }
+import ./descent { Descent, Node }
 import ./fingerprint
 import ./group_type { GroupType }
+import ./limits { Limits, usual_step_index }
 import ./notation { Input }
 import ./point_group
 import ./target { Request, Target }
@@ -62,7 +63,7 @@ fn warning(group: Closure, denominator: Int) -> Text {
 
 fn heading(limits: Limits) -> Text {
   "Maximal subgroups " + match limits {
-    :depth(depth) => "to depth {depth}, by steps of index {descent.usual_step_index} or less"
+    :depth(depth) => "to depth {depth}, by steps of index {usual_step_index} or less"
     :steps(depth) => "to depth {depth}"
     :index(index) => "to total index {index}"
     :both(depth, index) => "to depth {depth} and total index {index}"
