@@ -8,7 +8,7 @@ import ./exact
 import ./fingerprint
 import ./group_type { GroupType }
 import ./lattice { Lattice }
-import ./limits { Limits, usual_step_index }
+import ./limits { Limits, max_small_index }
 import ./maximal
 import ./point_group { Catalog }
 import ./step { Step }
@@ -160,7 +160,7 @@ fn Descent.max_useful_index(self, chain: Chain, group_type: GroupType?) -> Int {
   if distances.is_within(own, left - 1) or distances.is_within(own.mirror_image(), left - 1) {
     allowed
   } else {
-    min(allowed, usual_step_index)
+    min(allowed, max_small_index)
   }
 }
 

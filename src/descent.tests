@@ -53,7 +53,7 @@ test "the limits leave out just the chains that are too long or too large" (
 test "a depth alone keeps to steps of index 4 or less" {
   group = Example.p41.closure()
   expected = chains_from(group, :both(2, 16)).filter(indexes => indexes.all(index => index <= 4))
-  expect chains_from(group, :depth(2)) == expected
+  expect chains_from(group, :small_steps(2)) == expected
 }
 
 test "an index of 1 leaves no subgroups" {
@@ -87,9 +87,10 @@ test "a rejected step ends the walk, and isn't visited" {
   top = Frozen.of(closure_of("-y+1/4,x,z"))
   wrong_key = closure_of("-y+1/4,x,z+1/4").key()
   var cache = Cache.new(1 << 16), visited = List<Text>()
-  expect Descent.new(top, :depth(1)).walk(edit cache, Chain.starting_at(top), wrong_key, node => {
-    visited.push(node.step.kind.letter)
-  }) fails Rejection.not_a_subgroup
+  expect Descent.new(top, :small_steps(1))
+    .walk(edit cache, Chain.starting_at(top), wrong_key, node => {
+      visited.push(node.step.kind.letter)
+    }) fails Rejection.not_a_subgroup
 
   expect visited == ["t"]
 }
@@ -109,13 +110,13 @@ test "a rejection at any depth ends the whole walk" {
 }
 
 test "the search doesn't go below a group that's too far from the target" {
-  limits = each(Limits.index(47), Limits.depth(2))
+  limits = each(Limits.index(47), Limits.small_steps(2))
   expect_no_search(Example.pm_3m.closure(), limits, Target { group_type: :p1, lattice: none })
 }
 
 test "the search doesn't go below a group whose point group is too small" {
   target = Target { group_type: :p3, lattice: none }
-  expect_no_search(Example.p41.closure(), :depth(100), target)
+  expect_no_search(Example.p41.closure(), :small_steps(100), target)
 }
 
 test "no closure is worked out for a subgroup that can't lead to the target" {
@@ -164,7 +165,13 @@ fn choose_type(group: Closure, choice: Int, is_wanted: fn(GroupType) -> Bool) ->
 // The small limits come first, so that a search fails the test before it can hang it.
 fn expect_no_search_under_any_limits(group: Closure, target: Target) {
   most = Int.max_value()
-  for limits in [Limits.index(48), :depth(most), :steps(most), :both(most, most), :unlimited] {
+  for limits in [
+    Limits.index(48),
+    :small_steps(most),
+    :any_steps(most),
+    :both(most, most),
+    :unlimited,
+  ] {
     expect_no_search(group, limits, target)
   }
 }
@@ -238,7 +245,7 @@ test "with no step to spare, any index gives the same chains as a depth alone" (
 
   depth = below.get(group_type) else panic("it was chosen from these")
   target = Target { group_type, lattice: none }
-  chains = chains_from(group, :depth(depth), target)
+  chains = chains_from(group, :small_steps(depth), target)
   expect not chains.is_empty()
   expect chains_from(group, :both(depth, Int.max_value()), target) == chains
 }

@@ -1,18 +1,17 @@
 // How far a descent may go.
 part proofs/limits
 
-// A space group has infinitely many maximal subgroups, but above this index they're all isomorphic
-// to it.
-pub const usual_step_index = 4
+// The largest index of a small step. A space group has infinitely many maximal subgroups, but above
+// this index they're all isomorphic to it.
+pub const max_small_index = 4
 
 pub type Positive = Int where it >= 1
 
-// `index` limits a chain's total index. With `depth` alone, each step is limited to
-// `usual_step_index`, and `steps` is a depth with no such limit. That and an unlimited descent only
-// end if the target has a lattice.
+// A depth limits the number of a chain's steps, and an index limits their product. A descent by
+// `any_steps` or an unlimited one only ends if its target has a lattice.
 pub type Limits =
-  | depth(Positive)
-  | steps(Positive)
+  | small_steps(depth: Positive)  // steps whose index is at most `max_small_index`
+  | any_steps(depth: Positive)    // steps of any index
   | index(Positive)
   | both(depth: Positive, index: Positive)
   | unlimited
@@ -20,8 +19,8 @@ pub type Limits =
 // Whether a chain of this depth and total index, whose last step has `step_index`, is wanted.
 pub spec fn Limits.allows(self, chain_depth: Int, chain_index: Int, step_index: Int) -> Bool {
   match self {
-    :depth(depth) => chain_depth <= depth and step_index <= 4
-    :steps(depth) => chain_depth <= depth and step_index <= Int.max_value()
+    :small_steps(depth) => chain_depth <= depth and step_index <= 4
+    :any_steps(depth) => chain_depth <= depth and step_index <= Int.max_value()
     :index(index) => chain_index <= index
     :both(depth, index) => chain_depth <= depth and chain_index <= index
     :unlimited => step_index <= Int.max_value()
@@ -37,10 +36,10 @@ pub fn Limits.max_step_index(self, chain_depth: Int, chain_index: Int) -> Int {
   }
 
   match self {
-    :depth(depth) | :steps(depth) | :both(depth, _) if chain_depth >= depth => 1
-    :depth(_) => usual_step_index
+    :small_steps(depth) | :any_steps(depth) | :both(depth, _) if chain_depth >= depth => 1
+    :small_steps(_) => max_small_index
     :index(index) | :both(_, index) => index / chain_index
-    :steps(_) | :unlimited => Int.max_value()
+    :any_steps(_) | :unlimited => Int.max_value()
   }
 }
 
@@ -51,7 +50,7 @@ pub fn Limits.steps_left(self, chain_depth: Int) -> Int? {
   }
 
   match self {
-    :depth(depth) | :steps(depth) | :both(depth, _) => depth - chain_depth
+    :small_steps(depth) | :any_steps(depth) | :both(depth, _) => depth - chain_depth
     :index(_) | :unlimited => none
   }
 }
@@ -60,8 +59,8 @@ pub fn Limits.steps_left(self, chain_depth: Int) -> Int? {
 // such limit within 64 bits.
 pub fn Limits.max_growth(self, chain_depth: Int, chain_index: Int) -> Int? {
   match self {
-    :depth(depth) => usual_step_index.checked_pow(depth - chain_depth)
-    :steps(depth) => if chain_depth >= depth { 1 } else { none }
+    :small_steps(depth) => max_small_index.checked_pow(depth - chain_depth)
+    :any_steps(depth) => if chain_depth >= depth { 1 } else { none }
     :index(_) | :both(_, _) => @max_step_index(chain_depth, chain_index)
     :unlimited => none
   }
@@ -73,7 +72,7 @@ pub fn Limits.allows_any_steps(self, chain_depth: Int, chain_index: Int, growth:
 
   match self {
     // Each step at least doubles the index, so a small growth leaves no room for a step too many.
-    :depth(depth) | :steps(depth) | :both(depth, _) => {
+    :small_steps(depth) | :any_steps(depth) | :both(depth, _) => {
       least = 2.checked_pow(depth - chain_depth) else return true
       growth / 2 < least
     }

@@ -91,8 +91,8 @@ fn Options.limits(self) -> Limits {
     (some(depth), some(index)) => :both(depth, index)
     (none, some(index)) => :index(index)
     (none, none) if @to_cell is not none => :unlimited
-    (some(depth), none) if @to_cell is not none => :steps(depth)
-    (depth, none) => :depth(depth else 1)
+    (some(depth), none) if @to_cell is not none => :any_steps(depth)
+    (depth, none) => :small_steps(depth else 1)
   }
 }
 

@@ -6,7 +6,7 @@ import ./closure { Closure, Generators }
 import ./descent { Descent, Node }
 import ./fingerprint
 import ./group_type { GroupType }
-import ./limits { Limits, usual_step_index }
+import ./limits { Limits, max_small_index }
 import ./notation { Input }
 import ./point_group
 import ./target { Request, Target }
@@ -63,8 +63,8 @@ fn warning(group: Closure, denominator: Int) -> Text {
 
 fn heading(limits: Limits) -> Text {
   "Maximal subgroups " + match limits {
-    :depth(depth) => "to depth {depth}, by steps of index {usual_step_index} or less"
-    :steps(depth) => "to depth {depth}"
+    :small_steps(depth) => "to depth {depth}, by steps of index {max_small_index} or less"
+    :any_steps(depth) => "to depth {depth}"
     :index(index) => "to total index {index}"
     :both(depth, index) => "to depth {depth} and total index {index}"
     :unlimited => "to any depth"

@@ -6,7 +6,7 @@ fn line_count(text: Str) -> Int? {
   var cache = Cache.new(1 << 16), count = 0
   draw(
     notation.parse(text),
-    :depth(1),
+    :small_steps(1),
     Request {},
     edit cache,
     _ => {},
@@ -95,7 +95,7 @@ fn continues_at(depth: Int, later: [Line]) -> Bool {
 }
 
 test "a vertical line is drawn just where it leads to a later branch" {
-  lines = lines_of(each(Example.p41, Example.p23, Example.r_3c).generators, :depth(3))
+  lines = lines_of(each(Example.p41, Example.p23, Example.r_3c).generators, :small_steps(3))
   expect lines.any(line => line.margin == "      ")
   for at, line in lines {
     later = lines[at + 1..]
@@ -111,7 +111,7 @@ test "a vertical line is drawn just where it leads to a later branch" {
 }
 
 test "each line's index, total, class and basis agree with the line that it hangs from" {
-  lines = lines_of(each(Example.p41, Example.p23, Example.r_3c).generators, :depth(3))
+  lines = lines_of(each(Example.p41, Example.p23, Example.r_3c).generators, :small_steps(3))
   for at, line in lines {
     parent = lines[..at].last_where(earlier => earlier.depth() < line.depth()) else {
       expect line.number("total") == line.number("index")
@@ -130,7 +130,7 @@ test "a rejection during the walk ends the drawing" {
   var cache = Cache.new(1 << 16)
   expect draw(
     notation.parse("-y,x,z"),
-    :depth(2),
+    :small_steps(2),
     Request {},
     edit cache,
     _ => {},
@@ -158,13 +158,13 @@ fn expect_to_go_on(line: Line, later: [Line]) {
     })
 
   top = "{line.starting_at("class").cut_text("  basis ").0}  {line.starting_at("cell")}"
-  expect drawing(line.generators(), line.column("cell"), :depth(1))
-    == Drawing { warnings: [], tree: [heading(:depth(1)), top] + children }
+  expect drawing(line.generators(), line.column("cell"), :small_steps(1))
+    == Drawing { warnings: [], tree: [heading(:small_steps(1)), top] + children }
 }
 
 test "each of an example's maximal subgroups reads back, and has the same lines under it" {
   set_time_limit(120s)
-  lines = lines_of(each(Example.all).generators, :depth(2))
+  lines = lines_of(each(Example.all).generators, :small_steps(2))
   for at, line in lines {
     if line.depth() == 1 { expect_to_go_on(line, lines[at + 1..]) }
   }
@@ -175,9 +175,9 @@ test "a line further down any group's tree reads back, and has the same lines un
   choices: [u16; 2],
 ) {
   set_time_limit(120s)
-  first = lines_of(drawn.text(), :depth(1))
+  first = lines_of(drawn.text(), :small_steps(1))
   start = first[Int(choices[0]) % first.size]
-  lines = lines_of(start.generators(), :depth(2), start.column("cell"))
+  lines = lines_of(start.generators(), :small_steps(2), start.column("cell"))
   tops = List.filled_by(lines.size, at => at).filter(at => lines[at].depth() == 1)
   at = tops[Int(choices[1]) % tops.size]
   expect_to_go_on(lines[at], lines[at + 1..])
@@ -191,7 +191,7 @@ type Moves = List<Move> where it.size <= 6
 
 // Leaves out any warning, which does depend on the basis.
 fn tree_in_halves(text: Str, edges: Matrix) -> List<Text> {
-  drawing(text, notation.basis_text(edges, 2), :depth(1)).tree
+  drawing(text, notation.basis_text(edges, 2), :small_steps(1)).tree
 }
 
 test "any basis of a lattice, of either hand, gives the same tree" (drawn: Drawn, moves: Moves) {
@@ -211,14 +211,14 @@ test "any basis of a lattice, of either hand, gives the same tree" (drawn: Drawn
 }
 
 test "a warning comes once, and leaves the tree as it would be" {
-  warned = drawing("-y,x,z+1/3", "a,b,c", :depth(2))
+  warned = drawing("-y,x,z+1/3", "a,b,c", :small_steps(2))
   expect warned.warnings.size == 1
-  expect drawing("-y,x,z", "a,b,1/3c", :depth(2)) == Drawing { ..warned, warnings: [] }
+  expect drawing("-y,x,z", "a,b,1/3c", :small_steps(2)) == Drawing { ..warned, warnings: [] }
 }
 
 // Returns the types of the maximal subgroups of one kind, up to index 4, as their numbers in order.
 fn numbers_below(row: GroupType, kind: Str) -> List<Int> {
-  lines = lines_of(row.generators, :depth(1)).filter(line => line.columns.starts_with(kind))
+  lines = lines_of(row.generators, :small_steps(1)).filter(line => line.columns.starts_with(kind))
   lines.map(line => line.group_type().number).sorted()
 }
 
@@ -268,8 +268,8 @@ fn pruned(lines: [Line], is_match: fn(Line) -> Bool) -> List<Text> {
 
 // Limits of each kind that keep any group's whole tree small.
 table SmallLimits | limits: Limits {
-  one_step        | :depth(1)
-  two_steps       | :depth(2)
+  one_step        | :small_steps(1)
+  two_steps       | :small_steps(2)
   up_to_8         | :index(8)
   two_up_to_10    | :both(2, 10)
 }
@@ -387,11 +387,11 @@ test "a subgroup's first line is the first within the limits" {
     ("x-y,x,z+1/2", "6a,4a+2b,c"),
   )
   limits: Limits = each(
-    :depth(2),
-    :depth(3),
-    :depth(4),
-    :steps(2),
-    :steps(3),
+    :small_steps(2),
+    :small_steps(3),
+    :small_steps(4),
+    :any_steps(2),
+    :any_steps(3),
     :both(2, 200),
     :both(3, 200),
     :both(4, 48),
@@ -407,9 +407,9 @@ fn expect_shallow_chains(text: Str, request: Request, depth: Int, max_bytes: Int
     lines_in(drawing(text, "a,b,c", :unlimited, request).tree).filter(line => line.depth() <= depth)
   matches = Set.of(shallow.filter_map(line => line.columns.strip_suffix("  # match")))
   unmarked = shallow.map(line => Line { ..line, columns: line.columns.trim_suffix("  # match") })
-  found = drawing(text, "a,b,c", :steps(depth), request, max_bytes).tree
+  found = drawing(text, "a,b,c", :any_steps(depth), request, max_bytes).tree
   expect found[2..] == pruned(unmarked, line => matches.has(line.columns))
-  expect_repeats_marked(text, :steps(depth), request, max_bytes)
+  expect_repeats_marked(text, :any_steps(depth), request, max_bytes)
 }
 
 type Depth = Int where 1 <= it <= 4

@@ -26,8 +26,8 @@ proof fn growth_is_limited(limits: Limits, depth: Int, index: Int, steps: [Int])
   require index >= 1, steps.size >= 1, limits.allows_all(depth, index, steps)
   claim growth_by(steps) >= 1
   claim match limits {
-    :depth(last) => depth < last and growth_by(steps) <= usual_step_index.power(last - depth)
-    :steps(last) => depth < last
+    :small_steps(last) => depth < last and growth_by(steps) <= max_small_index.power(last - depth)
+    :any_steps(last) => depth < last
     :index(total) => index * growth_by(steps) <= total
     :both(last, total) => depth < last and index * growth_by(steps) <= total
     :unlimited => true
@@ -57,9 +57,9 @@ proof fn small_growth_is_allowed(limits: Limits, depth: Int, index: Int, steps: 
   spec growth = growth_by(steps)
   claim growth >= 1 and (steps.size == 0 or growth >= 2)
   claim limits.allows_all(depth, index, steps) or not match limits {
-    :depth(last) =>
-      depth < last and growth / 2 < 2.power(last - depth) and growth <= usual_step_index
-    :steps(last) =>
+    :small_steps(last) =>
+      depth < last and growth / 2 < 2.power(last - depth) and growth <= max_small_index
+    :any_steps(last) =>
       depth < last and growth / 2 < 2.power(last - depth) and growth <= Int.max_value()
     :index(total) => index * growth <= total
     :both(last, total) =>
