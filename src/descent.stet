@@ -3,7 +3,7 @@
 import ./cache { Cache }
 import ./chain { Chain }
 import ./closure { Closure, Generators }
-import ./distance
+import ./step_bound
 import ./exact
 import ./fingerprint
 import ./group_type { GroupType }
@@ -13,7 +13,7 @@ import ./maximal
 import ./point_group { Catalog }
 import ./step { Step }
 import ./target { Target }
-import ./type_graph { Distances }
+import ./type_graph { TypeDistances }
 
 // A subgroup in the tree. `step` is the last of `chain`. A repeat is a match whose subgroup has
 // been visited before, and only a descent that finds repeats has any.
@@ -35,9 +35,9 @@ pub type Descent {
   target: Target?,
   finds_repeats: Bool,
   catalog: Catalog,
-  distances: Distances?,  // to the target's type
-  is_hopeless: Bool,      // whether symmetry rules the target out, whatever the limits
-  primes: List<Int>,      // those whose k steps are counted ahead, to see if they fit in the depth
+  distances: TypeDistances?,  // to the target's type
+  is_hopeless: Bool,  // whether symmetry rules the target out, whatever the limits
+  primes: List<Int>,  // those whose k steps are counted ahead, to see if they fit in the depth
 }
 
 pub fn Descent.new(
@@ -46,7 +46,7 @@ pub fn Descent.new(
   target: Target? = none,
   finds_repeats: Bool = false,
 ) -> Descent {
-  distances = target?.group_type.map(wanted => Distances.to(wanted))
+  distances = target?.group_type.map(wanted => TypeDistances.to(wanted))
   is_hopeless = target is some(sought)
     and distances is some(known)
     and known.from(sought.enclosing_type(group)) is none
@@ -54,7 +54,7 @@ pub fn Descent.new(
   primes = if not is_hopeless
       and limits.steps_left(0) is not none
       and target?.lattice is some(lattice) {
-    distance.primes_between(group.lattice, lattice, limits.max_step_index(0, 1))
+    step_bound.primes_between(group.lattice, lattice, limits.max_step_index(0, 1))
   } else {
     [2, 3]  // Most steps are by these, and a prime that's left out only makes the count too low.
   }
@@ -168,7 +168,7 @@ fn Descent.max_useful_index(self, chain: Chain, group_type: GroupType?) -> Int {
 // point-group order and lattice.
 fn Descent.has_steps_for(self, chain: Chain, order: Int, lattice: Lattice) -> Bool {
   left = @limits.steps_left(chain.depth()) else return true
-  distance.fewest_steps(chain.last, order, lattice, @primes) <= left
+  step_bound.fewest_steps(chain.last, order, lattice, @primes) <= left
 }
 
 // Takes a group's point-group order and lattice, and the depth and index of the chain to it.
@@ -189,7 +189,7 @@ fn Descent.type_if_needed(self, chain: Chain, key: Generators) -> GroupType? {
 
   if target.lattice is some(final) and final != key.lattice {
     has_depth = @limits.steps_left(chain.depth()) is not none
-    if not has_depth or distance.only_doubles(key.lattice, final) { return none }
+    if not has_depth or step_bound.only_doubles(key.lattice, final) { return none }
   }
 
   fingerprint.type_of(chain.last, key)

@@ -264,6 +264,16 @@ pub fn Lattice.transformation_to(self, sublattice: Lattice) -> Matrix? {
   @coordinates_of_rows(sublattice.basis)
 }
 
+// Returns the diagonal of the transformation to a lattice that's inside this one. The factors'
+// product is the cell's enlargement, which may not fit in 64 bits.
+pub fn Lattice.edge_factors_to(self, sublattice: Lattice) -> Vector {
+  [
+    sublattice.basis[0][0] / @basis[0][0],
+    sublattice.basis[1][1] / @basis[1][1],
+    sublattice.basis[2][2] / @basis[2][2],
+  ]
+}
+
 // Returns the vector that has these coordinates in the lattice's basis.
 pub fn Lattice.vector_at(self, coordinates: Vector) -> Vector {
   exact.apply(exact.transpose(@basis), coordinates)

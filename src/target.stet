@@ -85,14 +85,12 @@ pub fn Target.may_be_in(self, order: Int, lattice: Lattice, max_index: Int?) -> 
   final_order = @final_order(order)
   if order % final_order != 0 { return false }
 
-  // A match's index is the point-group ratio times the enlargement, whose factors are along the
-  // bases' diagonals. Dividing by them can't overflow.
+  // A match's index is the point-group ratio times the enlargement. Dividing by each factor in
+  // turn can't overflow.
   limit = max_index else return true
   point_ratio = order / final_order
   final = @lattice else return limit / point_ratio >= 1
-  a = final.basis[0][0] / lattice.basis[0][0]
-  b = final.basis[1][1] / lattice.basis[1][1]
-  c = final.basis[2][2] / lattice.basis[2][2]
+  [a, b, c] = lattice.edge_factors_to(final)
   proof is_within_enlargement(lattice, final, a, b, c)
   proof divides_in_turn(limit, point_ratio, a, b, c)
   limit / point_ratio / a / b / c >= 1

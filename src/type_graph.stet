@@ -3,10 +3,10 @@
 import ./group_type { GroupType }
 
 // The fewest steps from each type down to one of them.
-pub type Distances { steps: Map<GroupType, Int> }
+pub type TypeDistances { steps: Map<GroupType, Int> }
 
-pub fn Distances.to(wanted: GroupType) -> Distances {
-  Distances { steps: steps_to(wanted, Map.of(GroupType.all, row => (row, types_below(row)))) }
+pub fn TypeDistances.to(wanted: GroupType) -> TypeDistances {
+  TypeDistances { steps: steps_to(wanted, Map.of(GroupType.all, row => (row, types_below(row)))) }
 }
 
 fn steps_to(wanted: GroupType, graph: Map<GroupType, List<GroupType>>) -> Map<GroupType, Int> {
@@ -37,9 +37,9 @@ fn steps_to(wanted: GroupType, graph: Map<GroupType, List<GroupType>>) -> Map<Gr
 }
 
 // Returns none if no subgroup at any depth has the wanted type.
-pub fn Distances.from(self, group_type: GroupType) -> Int? { @steps.get(group_type) }
+pub fn TypeDistances.from(self, group_type: GroupType) -> Int? { @steps.get(group_type) }
 
-pub fn Distances.is_within(self, group_type: GroupType, max_steps: Int) -> Bool {
+pub fn TypeDistances.is_within(self, group_type: GroupType, max_steps: Int) -> Bool {
   @from(group_type) is some(steps) and steps <= max_steps
 }
 

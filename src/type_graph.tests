@@ -28,7 +28,7 @@ test "the steps of index 5 or more lead to just the same type and its mirror ima
     == Set.of([row, row.mirror_image()])
 }
 
-expect Distances.to(:pnma).from(:pm_3m) == 4
-expect Distances.to(:p65).from(:p6122) == 2
-expect Distances.to(:pmm2).from(:pnma) is none
-expect Distances.to(:p1).steps.size == 230
+expect TypeDistances.to(:pnma).from(:pm_3m) == 4
+expect TypeDistances.to(:p65).from(:p6122) == 2
+expect TypeDistances.to(:pmm2).from(:pnma) is none
+expect TypeDistances.to(:p1).steps.size == 230

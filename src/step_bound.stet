@@ -1,13 +1,13 @@
 // Counts the steps that a subgroup has to be below a group, from their point groups and lattices.
+// The count that goes by their types is in type_graph.
 import ./closure { Closure }
-import ./exact { Vector }
 import ./lattice { Lattice }
 import ./modular
 import ./point_group { Family }
 
 // Returns the primes up to `limit` by which a cell grows on the way to a lattice inside its own.
 pub fn primes_between(lattice: Lattice, final: Lattice, limit: Int) -> List<Int> {
-  Set.of(edge_factors(lattice, final).flat_map(factor => modular.primes_in(factor, limit))).keys()
+  Set.of(lattice.edge_factors_to(final).flat_map(factor => modular.primes_in(factor, limit))).keys()
 }
 
 // No chain from the group to a subgroup that has this point-group order and lattice is shorter than
@@ -23,7 +23,7 @@ pub fn fewest_steps(group: Closure, final_order: Int, final: Lattice, primes: [I
     + if family is :cubic { twos.ceil_div(2) } else { twos }
 
   // A k step keeps p times each translation, so it makes no edge more than p times as long.
-  factors = edge_factors(group.lattice, final)
+  factors = group.lattice.edge_factors_to(final)
   t_steps + primes.sum(prime => {
     a = modular.exponent_in(factors[0], prime)
     b = modular.exponent_in(factors[1], prime)
@@ -34,7 +34,7 @@ pub fn fewest_steps(group: Closure, final_order: Int, final: Lattice, primes: [I
 
 // Returns whether the cell grows by a power of 2, in which case no step's index is above 4.
 pub fn only_doubles(lattice: Lattice, final: Lattice) -> Bool {
-  edge_factors(lattice, final).all(factor => (factor & (factor - 1)) == 0)
+  lattice.edge_factors_to(final).all(factor => (factor & (factor - 1)) == 0)
 }
 
 // How many edges one k step can multiply by the prime, in any group of the family or below one.
@@ -47,13 +47,4 @@ table most_edges(family: Family, prime: Int) -> Int {
   :tetragonal | 2 => 1
   :tetragonal | _ => 2
   :lower      | _ => 1
-}
-
-// Their product is the enlargement, which may not fit in 64 bits.
-fn edge_factors(lattice: Lattice, final: Lattice) -> Vector {
-  [
-    final.basis[0][0] / lattice.basis[0][0],
-    final.basis[1][1] / lattice.basis[1][1],
-    final.basis[2][2] / lattice.basis[2][2],
-  ]
 }
