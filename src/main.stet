@@ -35,7 +35,7 @@ data Options {
 }
   where to is none or to_cell is not none or depth is not none or index is not none,
     "--to needs --depth, --index or --to-cell",
-    not distinct or to is not none or to_cell is not none, "--distinct needs --to or --to-cell"
+    not distinct or names_target(to, to_cell), "--distinct needs --to or --to-cell"
 
 Options is cli.Cli {
   file as "FILE",
@@ -98,7 +98,14 @@ fn Options.limits(self) -> Limits {
 
 data BadTargetCell { mistake: notation.Mistake }
 
-fn Options.request(self) -> Request {
+fn names_target(to: TypeName?, to_cell: cli.AnyText?) -> Bool {
+  to is not none or to_cell is not none
+}
+
+// Returns none if the whole tree is wanted.
+fn Options.request(self) -> Request? {
+  if not names_target(@to, @to_cell) { return none }
+
   group_type = @to?.group_type
   text = @to_cell else return Request { group_type, distinct: @distinct }
   cell = notation.parse_centered_cell(text.text()) catch notation.BadCell(bad) {
@@ -119,12 +126,11 @@ fn run(options: Options) {
   request = options.request()
   input = read_generators(options.file, cell)
   var cache = Cache.new(options.memory.bytes)
-  has_target = options.to is not none or options.to_cell is not none
   io.with_stdout(add => tree.draw(input, options.limits(), request, edit cache, warn, line => {
     add("{line}\n")
 
     // A search's next line may be minutes away. If this one is lost, `with_stdout` reports it.
-    if has_target { _ = Stdout.flush() }
+    if request is not none { _ = Stdout.flush() }
   }))
 
   if options.stats {

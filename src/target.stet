@@ -9,28 +9,29 @@ import ./group_type { GroupType }
 import ./lattice { Lattice }
 import ./point_group
 
-// What the user asked for, which may be nothing. `distinct` asks for repeated matches to be marked.
+// A target as the user gave it, before the first group is known. `distinct` asks for repeated
+// matches to be marked.
 pub data Request {
   group_type: GroupType? = none,
   cell: CenteredCell? = none,
   distinct: Bool = false,
 }
 
-// The lattice is in the run's units, and is inside the first group's.
+// A match may have any type if none is given, and any lattice if none is. The lattice is in the
+// run's units, and is inside the first group's.
 pub data Target { group_type: GroupType?, lattice: Lattice? }
 
 // The cell that was asked for has a translation that the first group lacks.
 pub data CellOutsideGroup {}
 
 // `top` is the first group, whose translations are counted over `denominator`.
-pub fn Request.target(self, top: Closure, denominator: Int) -> Target? {
-  claim if succeeds and result is some(target) {
-    target.group_type == @group_type
-      and (target.lattice is none) == (@cell is none)
-      and if target.lattice is some(lattice) { top.lattice.includes(lattice) }
+pub fn Request.target(self, top: Closure, denominator: Int) -> Target {
+  claim if succeeds {
+    result.group_type == @group_type
+      and (result.lattice is none) == (@cell is none)
+      and if result.lattice is some(lattice) { top.lattice.includes(lattice) }
   }
 
-  if @group_type is none and @cell is none { return none }
   cell = @cell else return Target { group_type: @group_type, lattice: none }
 
   lattice = cell.lattice_over(denominator) else fail CellOutsideGroup {}

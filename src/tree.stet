@@ -15,15 +15,16 @@ import ./target { Request, Target }
 pub fn draw<E>(
   input: Input,
   limits: Limits,
-  request: Request,
+  request: Request?,
   edit cache: Cache,
   warn: fn(Str),
   print: fn(Str) fails E,
 ) {
   top = Frozen.of(Closure.of(input.generators))
   key = top.key()
-  target = request.target(top, input.denominator)
-  search = Descent.new(top, limits, target, request.distinct)
+  target = request.map(asked => asked.target(top, input.denominator))
+  finds_repeats = request?.distinct else false
+  search = Descent.new(top, limits, target, finds_repeats)
   if not centering.is_standard(top.lattice, input.cell) { warn(warning(top, input.denominator)) }
 
   print(
@@ -53,7 +54,7 @@ pub fn draw<E>(
   })
 
   if target is not none { print("Chains found: {matches}") }
-  if request.distinct { print("Subgroups found: {matches - repeats}") }
+  if finds_repeats { print("Subgroups found: {matches - repeats}") }
 }
 
 fn warning(group: Closure, denominator: Int) -> Text {

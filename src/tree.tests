@@ -7,7 +7,7 @@ fn line_count(text: Str) -> Int? {
   draw(
     notation.parse(text),
     :small_steps(1),
-    Request {},
+    none,
     edit cache,
     _ => {},
     _ => count += 1,
@@ -47,7 +47,7 @@ fn drawing(
   text: Str,
   cell: Str,
   limits: Limits,
-  request: Request = Request {},
+  request: Request? = none,
   max_bytes: Int = 1 << 16,
 ) -> Drawing {
   var cache = Cache.new(max_bytes), warnings = List<Text>(), tree = List<Text>()
@@ -131,7 +131,7 @@ test "a rejection during the walk ends the drawing" {
   expect draw(
     notation.parse("-y,x,z"),
     :small_steps(2),
-    Request {},
+    none,
     edit cache,
     _ => {},
     line => {
