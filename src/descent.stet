@@ -96,7 +96,8 @@ fn Descent.walk_below<E>(
 
   // Each step waits until the next one is found, which shows that it isn't the last.
   var waiting: Step? = none
-  @each_step(chain, key, group_type, step => {
+  max_index = @max_useful_index(chain, group_type)
+  maximal.each_step(chain.last, key, @catalog, max_index, @target?.lattice, step => {
     if @target is not none and not @leads_to_match(edit cache, chain, step) { return }
     if replace(edit waiting, step) is some(earlier) {
       @descend(edit cache, Fork { chain, key, taken: earlier, above }, false, visit)
@@ -130,26 +131,15 @@ fn Descent.descend<E>(
   @walk_below(edit cache, fork, longer, step.subgroup, group_type, visit)
 }
 
-fn Descent.each_step<E>(
-  self,
-  chain: Chain,
-  key: Generators,
-  group_type: GroupType?,
-  visit: fn(Step) fails E,
-) {
-  if @target is some(target)
-      and target.lattice is some(lattice)
-      and not @has_steps_for(chain, target.final_order(chain.last.order()), lattice) {
-    return
-  }
-
-  max_index = @max_useful_index(chain, group_type)
-  maximal.each_step(chain.last, key, @catalog, max_index, @target?.lattice, visit)
-}
-
 // Returns the largest index of a next step that's within the limits, and leaves enough steps to
 // reach the target's type. It's 1 if the chain has to end.
 fn Descent.max_useful_index(self, chain: Chain, group_type: GroupType?) -> Int {
+  if @target is some(target)
+      and target.lattice is some(lattice)
+      and not @has_steps_for(chain, target.final_order(chain.last.order()), lattice) {
+    return 1
+  }
+
   allowed = @limits.max_step_index(chain.depth(), chain.index)
   left = @limits.steps_left(chain.depth()) else return allowed
   distances = @distances else return allowed
@@ -195,8 +185,6 @@ fn Descent.type_if_needed(self, chain: Chain, key: Generators) -> GroupType? {
   fingerprint.type_of(chain.last, key)
 }
 
-data MatchFound {}
-
 // Returns whether the step's subgroup is a match, or has one below it. Looking ahead like this, as
 // far as the first match, repeats some work. But holding lines back until their branches were known
 // could take any amount of memory.
@@ -209,13 +197,15 @@ fn Descent.leads_to_match(self, edit cache: Cache, chain: Chain, step: Step) -> 
   group_type = @type_if_needed(longer, step.subgroup)
   if @is_match(longer.last, group_type) { return true }
 
-  @each_step(longer, step.subgroup, group_type, next => {
-    if @leads_to_match(edit cache, longer, next) { fail MatchFound {} }
-  }) catch MatchFound(_) {
-    return true
-  }
-
-  false
+  max_index = @max_useful_index(longer, group_type)
+  maximal.first_step(
+    longer.last,
+    step.subgroup,
+    @catalog,
+    max_index,
+    @target?.lattice,
+    next => @leads_to_match(edit cache, longer, next),
+  ) is not none
 }
 
 // One particular subgroup, by its canonical generators, its point-group order and its index in the
@@ -227,9 +217,16 @@ data Goal { key: read Generators, order: Int, index: Int }
 // nothing in memory, where a set of the matches so far could outgrow any limit.
 fn Descent.was_reached(self, edit cache: Cache, fork: Fork, goal: Goal) -> Bool {
   // The goal is maximal in its parent, so none of its siblings has it inside.
-  if fork.taken.subgroup != goal.key
-      and @has_step_toward(edit cache, fork.chain, fork.key, goal, before: fork.taken) {
-    return true
+  taken = fork.taken.subgroup
+  if taken != goal.key {
+    // The step that was taken is known to lead to the goal.
+    first = @first_step_toward(
+      fork.chain,
+      fork.key,
+      goal,
+      step => step.subgroup == taken or @leads_to_goal(edit cache, fork.chain, step, goal),
+    )
+    if first is some(step) and step.subgroup != taken { return true }
   }
 
   // The lowest forks go first. Most repeats are found there, and a search from higher up can have
@@ -237,29 +234,19 @@ fn Descent.was_reached(self, edit cache: Cache, fork: Fork, goal: Goal) -> Bool 
   fork.above is some(above) and @was_reached(edit cache, above, goal)
 }
 
-data Decided { answer: Bool }
-
-// Returns whether the chain can go on to the goal within the limits, by a step that comes before
-// any that's given. The goal has to be inside the chain's last group.
-fn Descent.has_step_toward(
+// Returns the first step that's wanted, of those by which the chain might go on to the goal within
+// the limits. The goal has to be inside the chain's last group.
+fn Descent.first_step_toward<E>(
   self,
-  edit cache: Cache,
   chain: Chain,
   key: Generators,
   goal: Goal,
-  before: read Step? = none,
-) -> Bool {
-  if not @has_steps_for(chain, goal.order, goal.key.lattice) { return false }
+  is_wanted: fn(Step) -> Bool fails E,
+) -> Step? {
+  if not @has_steps_for(chain, goal.order, goal.key.lattice) { return none }
 
   max_index = @limits.max_step_index(chain.depth(), chain.index)
-  maximal.each_step(chain.last, key, @catalog, max_index, goal.key.lattice, step => {
-    if before is some(end) and step.subgroup == end.subgroup { fail Decided { answer: false } }
-    if @leads_to_goal(edit cache, chain, step, goal) { fail Decided { answer: true } }
-  }) catch Decided(decided) {
-    return decided.answer
-  }
-
-  false
+  maximal.first_step(chain.last, key, @catalog, max_index, goal.key.lattice, is_wanted)
 }
 
 // Returns whether the step's subgroup is the goal, or has a chain to it within the limits.
@@ -279,6 +266,13 @@ fn Descent.leads_to_goal(self, edit cache: Cache, chain: Chain, step: Step, goal
   if not group.has_all(goal.key) { return false }
 
   // Some chain of maximal subgroups leads to any subgroup, but it may be too long or too steep.
-  @limits.allows_any_steps(depth, index, growth)
-    or @has_step_toward(edit cache, chain.extended(step, group), step.subgroup, goal)
+  if @limits.allows_any_steps(depth, index, growth) { return true }
+
+  longer = chain.extended(step, group)
+  @first_step_toward(
+    longer,
+    step.subgroup,
+    goal,
+    next => @leads_to_goal(edit cache, longer, next, goal),
+  ) is not none
 }

@@ -49,6 +49,28 @@ pub fn each_step<E>(
   }
 }
 
+data StepFound { step: Step }
+
+// Returns the first step that's wanted, of those that `each_step` visits. None of the later ones is
+// worked out.
+pub fn first_step<E>(
+  group: Closure,
+  key: Generators,
+  catalog: Catalog,
+  max_index: Int,
+  kept: Lattice?,
+  is_wanted: fn(Step) -> Bool fails E,
+) -> Step? {
+  // A visitor can only stop the loops that call it by failing, so it fails with the step.
+  each_step(group, key, catalog, max_index, kept, step => {
+    if is_wanted(step) { fail StepFound { step } }
+  }) catch StepFound(found) {
+    return found.step
+  }
+
+  none
+}
+
 fn each_enlargement<E>(
   action: Action,
   presentation: Presentation,

@@ -214,3 +214,11 @@ test "no time goes on the cells that lack a kept lattice, however many there are
       .map(step => step.subgroup.lattice.basis)
     == [[[1, 0, 0], [0, 1, 0], [0, 0, prime]]]
 }
+
+test "the first wanted step is found, and none of the endless ones after it is tried" {
+  group = Example.p41.closure()
+  catalog = Catalog.of(group.rotations())
+  expect first_step(group, group.key(), catalog, Int.max_value(), none, step => step.index == 5)
+    == steps_from(group, 5).first_where(step => step.index == 5)
+  expect first_step(group, group.key(), catalog, 4, none, step => step.index == 5) is none
+}
