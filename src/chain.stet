@@ -1,14 +1,16 @@
 // A chain can only grow by a step that agrees with its closure, whatever code proposed the step.
-import ./closure { Closure }
+import ./closure { Closure, Generators }
 import ./exact { Matrix }
 import ./lattice { is_combination }
 import ./step { Step }
 
-// Steps that lead from the group `top` down to the group `last`. `last_basis` is the last step's
-// basis transformation: its rows are the subgroup's basis vectors, in terms of its parent's.
+// Steps that lead from the group `top` down to the group `last`, whose canonical generators are
+// `last_key`. `last_basis` is the last step's basis transformation: its rows are the subgroup's
+// basis vectors, in terms of its parent's.
 pub type Chain {
   pub readonly top: Frozen<Closure>,
   pub readonly last: Frozen<Closure>,
+  pub readonly last_key: Generators,
   pub readonly step_indexes: List<Int>,
   pub readonly index: Int,
   pub readonly last_basis: Matrix,
@@ -16,6 +18,7 @@ pub type Chain {
   claim @index == product_of(@step_indexes)
   claim is_index(@index, @top, @last)
   claim @top.includes(@last)
+  claim @last.is_generated_by(@last_key)
 
 pub table Rejection | message: Str {
   wrong_order       | "its closure has the wrong number of operations"
@@ -35,7 +38,14 @@ spec fn is_index(index: Int, group: Closure, subgroup: Closure) -> Bool {
 }
 
 pub fn Chain.starting_at(top: Frozen<Closure>) -> Chain {
-  Chain { top, last: top, step_indexes: [], index: 1, last_basis: exact.identity }
+  Chain {
+    top,
+    last: top,
+    last_key: top.key(),
+    step_indexes: [],
+    index: 1,
+    last_basis: exact.identity,
+  }
 }
 
 pub fn Chain.depth(self) -> Int { @step_indexes.size }
@@ -73,6 +83,7 @@ pub fn Chain.extended(self, step: Step, subgroup: Frozen<Closure>) -> Chain {
   Chain {
     top: @top,
     last: subgroup,
+    last_key: step.subgroup,
     step_indexes: @step_indexes + [step.index],
     index: exact.multiply(@index, step.index),
     last_basis: basis,

@@ -18,6 +18,9 @@ fn p4() -> Chain {
   Chain.starting_at(Frozen.of(Closure.of(generators(whole_cell, "-y,x,z"))))
 }
 
+// No input leads to a rejected step, so this stands in for a bug that would.
+pub fn with_wrong_key(chain: Chain, key: Generators) -> Chain { Chain { ..chain, last_key: key } }
+
 fn Chain.then(self, step: Step) -> Chain { @extended(step, Frozen.of(Closure.of(step.subgroup))) }
 
 test "the indexes multiply from P4 through P4_2 to P2" {

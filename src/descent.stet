@@ -2,7 +2,7 @@
 // far larger than memory.
 import ./cache { Cache }
 import ./chain { Chain }
-import ./closure { Closure, Generators }
+import ./closure { Closure }
 import ./step_bound
 import ./exact
 import ./fingerprint
@@ -26,11 +26,12 @@ pub data Node {
   is_repeat: Bool,
 }
 
-// A group that the walk is below, as the chain to it and its key, and the step that was taken from
-// it. `above` is the same for its parent.
-data Fork { chain: read Chain, key: read Generators, taken: read Step, above: read Fork? }
+// A group that the walk is below, as the chain to it, and the step that was taken from it.
+// `above` is the same for its parent.
+data Fork { chain: read Chain, taken: read Step, above: read Fork? }
 
 pub type Descent {
+  start: Chain,
   limits: Limits,
   target: Target?,
   finds_repeats: Bool,
@@ -40,12 +41,14 @@ pub type Descent {
   primes: List<Int>,  // those whose k steps are counted ahead, to see if they fit in the depth
 }
 
+// `start` has the first group, and no steps yet.
 pub fn Descent.new(
-  group: Closure,
+  start: Chain,
   limits: Limits,
   target: Target? = none,
   finds_repeats: Bool = false,
 ) -> Descent {
+  group = start.last
   distances = target?.group_type.map(wanted => TypeDistances.to(wanted))
   is_hopeless = target is some(sought)
     and distances is some(known)
@@ -60,6 +63,7 @@ pub fn Descent.new(
   }
 
   Descent {
+    start,
     limits,
     target,
     finds_repeats,
@@ -70,17 +74,11 @@ pub fn Descent.new(
   }
 }
 
-// Visits each subgroup below the end of the chain, before its own subgroups. `key` is the canonical
-// generators of the chain's last group. With a target, it leaves out those that lead to no match.
-pub fn Descent.walk<E>(
-  self,
-  edit cache: Cache,
-  chain: Chain,
-  key: Generators,
-  visit: fn(Node) fails E,
-) {
+// Visits each subgroup before its own subgroups. With a target, it leaves out those that lead to no
+// match.
+pub fn Descent.walk<E>(self, edit cache: Cache, visit: fn(Node) fails E) {
   if @is_hopeless { return }
-  @walk_below(edit cache, none, chain, key, fingerprint.type_of(chain.last, key), visit)
+  @walk_below(edit cache, none, @start, fingerprint.type_of(@start.last, @start.last_key), visit)
 }
 
 fn Descent.walk_below<E>(
@@ -88,24 +86,25 @@ fn Descent.walk_below<E>(
   edit cache: Cache,
   above: read Fork?,
   chain: Chain,
-  key: Generators,
   group_type: GroupType,
   visit: fn(Node) fails E,
 ) {
-  if not @may_reach_target(chain.last.order(), key.lattice, chain.depth(), chain.index) { return }
+  if not @may_reach_target(chain.last.order(), chain.last_key.lattice, chain.depth(), chain.index) {
+    return
+  }
 
   // Each step waits until the next one is found, which shows that it isn't the last.
   var waiting: Step? = none
   max_index = @max_useful_index(chain, group_type)
-  maximal.each_step(chain.last, key, @catalog, max_index, @target?.lattice, step => {
+  maximal.each_step(chain.last, chain.last_key, @catalog, max_index, @target?.lattice, step => {
     if @target is not none and not @leads_to_match(edit cache, chain, step) { return }
     if replace(edit waiting, step) is some(earlier) {
-      @descend(edit cache, Fork { chain, key, taken: earlier, above }, false, visit)
+      @descend(edit cache, Fork { chain, taken: earlier, above }, false, visit)
     }
   })
 
   if waiting is some(last) {
-    @descend(edit cache, Fork { chain, key, taken: last, above }, true, visit)
+    @descend(edit cache, Fork { chain, taken: last, above }, true, visit)
   }
 }
 
@@ -120,15 +119,11 @@ fn Descent.descend<E>(
   longer = fork.chain.extended(step, cache.closure_of(step.subgroup))
   group_type = fingerprint.type_of(longer.last, step.subgroup)
   is_match = @is_match(longer.last, group_type)
-  is_repeat = is_match and @finds_repeats and @was_reached(edit cache, fork, Goal {
-    key: step.subgroup,
-    order: longer.last.order(),
-    index: longer.index,
-  })
+  is_repeat = is_match and @finds_repeats and @was_reached(edit cache, fork, longer)
 
   visit(Node { step, chain: longer, group_type, is_last_child, is_match, is_repeat })
 
-  @walk_below(edit cache, fork, longer, step.subgroup, group_type, visit)
+  @walk_below(edit cache, fork, longer, group_type, visit)
 }
 
 // Returns the largest index of a next step that's within the limits, and leaves enough steps to
@@ -173,16 +168,16 @@ fn Descent.is_match(self, group: Closure, group_type: GroupType?) -> Bool {
 
 // Naming a type is slow, so looking ahead only does it where that could tell a match, or show that
 // the depth leaves no room for a large step.
-fn Descent.type_if_needed(self, chain: Chain, key: Generators) -> GroupType? {
+fn Descent.type_if_needed(self, chain: Chain) -> GroupType? {
   target = try @target
   if target.group_type is none { return none }
 
-  if target.lattice is some(final) and final != key.lattice {
+  if target.lattice is some(final) and final != chain.last_key.lattice {
     has_depth = @limits.steps_left(chain.depth()) is not none
-    if not has_depth or step_bound.only_doubles(key.lattice, final) { return none }
+    if not has_depth or step_bound.only_doubles(chain.last_key.lattice, final) { return none }
   }
 
-  fingerprint.type_of(chain.last, key)
+  fingerprint.type_of(chain.last, chain.last_key)
 }
 
 // Returns whether the step's subgroup is a match, or has one below it. Looking ahead like this, as
@@ -194,7 +189,7 @@ fn Descent.leads_to_match(self, edit cache: Cache, chain: Chain, step: Step) -> 
   if not @may_reach_target(order, step.subgroup.lattice, chain.depth() + 1, index) { return false }
 
   longer = chain.extended(step, cache.closure_of(step.subgroup))
-  group_type = @type_if_needed(longer, step.subgroup)
+  group_type = @type_if_needed(longer)
   if @is_match(longer.last, group_type) { return true }
 
   max_index = @max_useful_index(longer, group_type)
@@ -208,21 +203,16 @@ fn Descent.leads_to_match(self, edit cache: Cache, chain: Chain, step: Step) -> 
   ) is not none
 }
 
-// One particular subgroup, by its canonical generators, its point-group order and its index in the
-// first group.
-data Goal { key: read Generators, order: Int, index: Int }
-
-// Takes the last fork of a chain to the goal, and returns whether an earlier chain ends there too.
+// Takes a chain and its last fork, and returns whether an earlier chain ends at the same group.
 // Such a chain would leave this one at some fork, by an earlier step. Searching for it keeps
 // nothing in memory, where a set of the matches so far could outgrow any limit.
-fn Descent.was_reached(self, edit cache: Cache, fork: Fork, goal: Goal) -> Bool {
+fn Descent.was_reached(self, edit cache: Cache, fork: Fork, goal: Chain) -> Bool {
   // The goal is maximal in its parent, so none of its siblings has it inside.
   taken = fork.taken.subgroup
-  if taken != goal.key {
+  if taken != goal.last_key {
     // The step that was taken is known to lead to the goal.
     first = @first_step_toward(
       fork.chain,
-      fork.key,
       goal,
       step => step.subgroup == taken or @leads_to_goal(edit cache, fork.chain, step, goal),
     )
@@ -239,19 +229,20 @@ fn Descent.was_reached(self, edit cache: Cache, fork: Fork, goal: Goal) -> Bool 
 fn Descent.first_step_toward<E>(
   self,
   chain: Chain,
-  key: Generators,
-  goal: Goal,
+  goal: Chain,
   is_wanted: fn(Step) -> Bool fails E,
 ) -> Step? {
-  if not @has_steps_for(chain, goal.order, goal.key.lattice) { return none }
+  if not @has_steps_for(chain, goal.last.order(), goal.last_key.lattice) { return none }
 
   max_index = @limits.max_step_index(chain.depth(), chain.index)
-  maximal.first_step(chain.last, key, @catalog, max_index, goal.key.lattice, is_wanted)
+  maximal.first_step(
+    chain.last, chain.last_key, @catalog, max_index, goal.last_key.lattice, is_wanted,
+  )
 }
 
 // Returns whether the step's subgroup is the goal, or has a chain to it within the limits.
-fn Descent.leads_to_goal(self, edit cache: Cache, chain: Chain, step: Step, goal: Goal) -> Bool {
-  if step.subgroup == goal.key { return true }
+fn Descent.leads_to_goal(self, edit cache: Cache, chain: Chain, step: Step, goal: Chain) -> Bool {
+  if step.subgroup == goal.last_key { return true }
 
   // The indexes rule out most steps before their closures are needed.
   if goal.index / chain.index % step.index != 0 { return false }
@@ -263,16 +254,12 @@ fn Descent.leads_to_goal(self, edit cache: Cache, chain: Chain, step: Step, goal
   }
 
   group = cache.closure_of(step.subgroup)
-  if not group.has_all(goal.key) { return false }
+  if not group.has_all(goal.last_key) { return false }
 
   // Some chain of maximal subgroups leads to any subgroup, but it may be too long or too steep.
   if @limits.allows_any_steps(depth, index, growth) { return true }
 
   longer = chain.extended(step, group)
-  @first_step_toward(
-    longer,
-    step.subgroup,
-    goal,
-    next => @leads_to_goal(edit cache, longer, next, goal),
-  ) is not none
+  @first_step_toward(longer, goal, next => @leads_to_goal(edit cache, longer, next, goal))
+    is not none
 }

@@ -1,4 +1,4 @@
-import ./chain { Rejection }
+import ./chain { Rejection, with_wrong_key }
 import ./exact { Matrix }
 import ./examples { Drawn, Example, closure_of, mirrored }
 import ./fingerprint
@@ -16,8 +16,7 @@ fn walk_from<E>(
   max_bytes: Int = 1 << 16,
 ) -> Int {
   var cache = Cache.new(max_bytes)
-  Descent.new(group, limits, target)
-    .walk(edit cache, Chain.starting_at(Frozen.of(group)), group.key(), visit)
+  Descent.new(Chain.starting_at(Frozen.of(group)), limits, target).walk(edit cache, visit)
   cache.computed
 }
 
@@ -61,7 +60,7 @@ test "an index of 1 leaves no subgroups" {
 }
 
 // Counts a group's operations in a block of 4 x 4 x 4 cells.
-fn operations_in_block(generators: Generators, denominator: Int) -> Int {
+fn operations_in_block(generators: closure.Generators, denominator: Int) -> Int {
   FiniteGroup.of(listed(generators), 4 * denominator).elements.size
 }
 
@@ -84,13 +83,12 @@ test "chains that reach the same subgroup have the same key" (drawn: Drawn) {
 
 // P4_1's key leads to k steps that aren't P4's. The origin gives both groups the same units.
 test "a rejected step ends the walk, and isn't visited" {
-  top = Frozen.of(closure_of("-y+1/4,x,z"))
-  wrong_key = closure_of("-y+1/4,x,z+1/4").key()
+  p4 = Chain.starting_at(Frozen.of(closure_of("-y+1/4,x,z")))
+  start = with_wrong_key(p4, closure_of("-y+1/4,x,z+1/4").key())
   var cache = Cache.new(1 << 16), visited = List<Text>()
-  expect Descent.new(top, :small_steps(1))
-    .walk(edit cache, Chain.starting_at(top), wrong_key, node => {
-      visited.push(node.step.kind.letter)
-    }) fails Rejection.not_a_subgroup
+  expect Descent.new(start, :small_steps(1)).walk(edit cache, node => {
+    visited.push(node.step.kind.letter)
+  }) fails Rejection.not_a_subgroup
 
   expect visited == ["t"]
 }

@@ -21,10 +21,11 @@ pub fn draw<E>(
   print: fn(Str) fails E,
 ) {
   top = Frozen.of(Closure.of(input.generators))
-  key = top.key()
+  start = Chain.starting_at(top)
+  key = start.last_key
   target = request.map(asked => asked.target(top, input.denominator))
   finds_repeats = request?.distinct else false
-  search = Descent.new(top, limits, target, finds_repeats)
+  search = Descent.new(start, limits, target, finds_repeats)
   if not centering.is_standard(top.lattice, input.cell) { warn(warning(top, input.denominator)) }
 
   print(
@@ -36,7 +37,7 @@ pub fn draw<E>(
   )
 
   var margin = List<Text>(), matches = 0, repeats = 0
-  search.walk(edit cache, Chain.starting_at(top), key, node => {
+  search.walk(edit cache, node => {
     margin.truncate(node.chain.depth() - 1)
     branch = if node.is_last_child { "└─ " } else { "├─ " }
     remark = if node.is_repeat {
