@@ -1,6 +1,8 @@
 // A chain can only grow by a step that agrees with its closure, whatever code proposed the step.
 import ./closure { Closure, Generators }
 import ./exact { Matrix }
+import ./fingerprint
+import ./group_type { GroupType }
 import ./lattice { is_combination }
 import ./step { Step }
 
@@ -88,4 +90,12 @@ pub fn Chain.extended(self, step: Step, subgroup: Frozen<Closure>) -> Chain {
     index: exact.multiply(@index, step.index),
     last_basis: basis,
   }
+}
+
+// A chain whose last group's type has been worked out. That's slow, so a plain chain doesn't have
+// it.
+pub type TypedChain { pub readonly chain: read Chain, pub readonly group_type: GroupType }
+
+pub fn TypedChain.of(chain: Chain) -> TypedChain {
+  TypedChain { chain, group_type: fingerprint.type_of(chain.last, chain.last_key) }
 }

@@ -1,5 +1,6 @@
 import ./chain { Rejection, with_wrong_key }
 import ./exact { Matrix }
+import ./closure { Closure, Generators }
 import ./examples { Drawn, Example, closure_of, mirrored }
 import ./fingerprint
 import ./group_type { GroupType }
@@ -60,7 +61,7 @@ test "an index of 1 leaves no subgroups" {
 }
 
 // Counts a group's operations in a block of 4 x 4 x 4 cells.
-fn operations_in_block(generators: closure.Generators, denominator: Int) -> Int {
+fn operations_in_block(generators: Generators, denominator: Int) -> Int {
   FiniteGroup.of(listed(generators), 4 * denominator).elements.size
 }
 

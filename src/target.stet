@@ -2,6 +2,7 @@
 part proofs/target
 
 import ./cell { CenteredCell }
+import ./chain { TypedChain }
 import ./closure { Closure }
 import ./exact
 import ./fingerprint
@@ -39,9 +40,10 @@ pub fn Request.target(self, top: Closure, denominator: Int) -> Target {
   Target { group_type: @group_type, lattice }
 }
 
-// Takes a group's lattice and type. The type may be left out where it can't change the answer.
-pub fn Target.is_met_by(self, lattice: Lattice, group_type: GroupType?) -> Bool {
-  (@lattice is none or @lattice == lattice) and (@group_type is none or @group_type == group_type)
+// Returns whether the chain ends at a group that has the type and the lattice.
+pub fn Target.is_met_by(self, typed: TypedChain) -> Bool {
+  (@lattice is none or @lattice == typed.chain.last.lattice)
+    and (@group_type is none or @group_type == typed.group_type)
 }
 
 // A match's rotations keep its lattice. So it's inside the subgroup that has just those of the

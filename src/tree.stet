@@ -1,10 +1,9 @@
 // Draws a descent as lines of text.
 import ./cache { Cache }
 import ./centering
-import ./chain { Chain }
+import ./chain { Chain, TypedChain }
 import ./closure { Closure, Generators }
 import ./descent { Descent, Node }
-import ./fingerprint
 import ./group_type { GroupType }
 import ./limits { Limits, max_small_index }
 import ./notation { Input }
@@ -22,22 +21,19 @@ pub fn draw<E>(
 ) {
   top = Frozen.of(Closure.of(input.generators))
   start = Chain.starting_at(top)
-  key = start.last_key
   target = request.map(asked => asked.target(top, input.denominator))
   finds_repeats = request?.distinct else false
-  search = Descent.new(start, limits, target, finds_repeats)
+  descent = Descent.new(start, limits, target, finds_repeats)
   if not centering.is_standard(top.lattice, input.cell) { warn(warning(top, input.denominator)) }
 
   print(
     heading(limits)
       + if target is some(sought) { target_text(sought, input.denominator) } else { "" }
   )
-  print(
-    "{class_text(top)}  {type_text(fingerprint.type_of(top, key))}  {group_text(key, input.denominator)}"
-  )
+  print(top_text(TypedChain.of(start), input.denominator))
 
   var margin = List<Text>(), matches = 0, repeats = 0
-  search.walk(edit cache, node => {
+  descent.walk(edit cache, node => {
     margin.truncate(node.chain.depth() - 1)
     branch = if node.is_last_child { "└─ " } else { "├─ " }
     remark = if node.is_repeat {
@@ -81,6 +77,11 @@ fn target_text(target: Target, denominator: Int) -> Text {
   }
 
   ", on chains to {parts.join(" and ")}"
+}
+
+fn top_text(start: TypedChain, denominator: Int) -> Text {
+  group = group_text(start.chain.last_key, denominator)
+  "{class_text(start.chain.last)}  {type_text(start.group_type)}  {group}"
 }
 
 fn node_text(node: Node, denominator: Int) -> Text {
