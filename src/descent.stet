@@ -7,6 +7,7 @@ import ./limits { Limits }
 import ./maximal
 import ./point_group { Catalog }
 import ./pruning { Pruning }
+import ./repeats { Fork }
 import ./step { Step }
 import ./target { Target }
 
@@ -20,10 +21,6 @@ pub data Node {
   is_match: Bool,
   is_repeat: Bool,
 }
-
-// A group that the walk is below, as the chain to it, and the step that was taken from it.
-// `above` is the same for its parent.
-data Fork { chain: read Chain, taken: read Step, above: read Fork? }
 
 // It has a `pruning` just if it has a target.
 pub type Descent {
@@ -94,7 +91,10 @@ fn Descent.descend<E>(
   chain = fork.chain.extended(step, cache.closure_of(step.subgroup))
   typed = TypedChain.of(chain)
   is_match = @pruning is some(pruning) and pruning.target.is_met_by(typed)
-  is_repeat = is_match and @finds_repeats and @was_reached(edit cache, fork, chain)
+  is_repeat = is_match
+    and @finds_repeats
+    and @pruning is some(pruning)
+    and repeats.is_repeat(edit cache, @catalog, pruning, chain, fork)
   visit(Node { step, chain, group_type: typed.group_type, is_last_child, is_match, is_repeat })
 
   @walk_below(edit cache, fork, typed, visit)
@@ -124,68 +124,4 @@ fn Descent.leads_to_match(
       next => @leads_to_match(edit cache, pruning, longer, next),
     ) is not none
   }
-}
-
-// Takes a chain and its last fork, and returns whether an earlier chain ends at the same group.
-// Such a chain would leave this one at some fork, by an earlier step. Searching for it keeps
-// nothing in memory, where a set of the matches so far could outgrow any limit.
-fn Descent.was_reached(self, edit cache: Cache, fork: Fork, goal: Chain) -> Bool {
-  // The goal is maximal in its parent, so none of its siblings has it inside.
-  taken = fork.taken.subgroup
-  if taken != goal.last_key {
-    // The step that was taken is known to lead to the goal.
-    first = @first_step_toward(
-      fork.chain,
-      goal,
-      step => step.subgroup == taken or @leads_to_goal(edit cache, fork.chain, step, goal),
-    )
-    if first is some(step) and step.subgroup != taken { return true }
-  }
-
-  // The lowest forks go first. Most repeats are found there, and a search from higher up can have
-  // many chains to try that turn out to be too deep.
-  fork.above is some(above) and @was_reached(edit cache, above, goal)
-}
-
-// Returns the first step that's wanted, of those by which the chain might go on to the goal within
-// the limits. The goal has to be inside the chain's last group.
-fn Descent.first_step_toward<E>(
-  self,
-  chain: Chain,
-  goal: Chain,
-  is_wanted: fn(Step) -> Bool fails E,
-) -> Step? {
-  if @pruning is some(pruning)
-      and not pruning.has_steps_for(chain, goal.last.order(), goal.last_key.lattice) {
-    return none
-  }
-
-  max_index = @limits.max_step_index(chain.depth(), chain.index)
-  maximal.first_step(
-    chain.last, chain.last_key, @catalog, max_index, goal.last_key.lattice, is_wanted,
-  )
-}
-
-// Returns whether the step's subgroup is the goal, or has a chain to it within the limits.
-fn Descent.leads_to_goal(self, edit cache: Cache, chain: Chain, step: Step, goal: Chain) -> Bool {
-  if step.subgroup == goal.last_key { return true }
-
-  // The indexes rule out most steps before their closures are needed.
-  if goal.index / chain.index % step.index != 0 { return false }
-  depth = chain.depth() + 1
-  index = chain.index * step.index
-  growth = goal.index / index
-  if growth == 1 or (@limits.max_growth(depth, index) is some(most) and growth > most) {
-    return false
-  }
-
-  group = cache.closure_of(step.subgroup)
-  if not group.has_all(goal.last_key) { return false }
-
-  // Some chain of maximal subgroups leads to any subgroup, but it may be too long or too steep.
-  if @limits.allows_any_steps(depth, index, growth) { return true }
-
-  longer = chain.extended(step, group)
-  @first_step_toward(longer, goal, next => @leads_to_goal(edit cache, longer, next, goal))
-    is not none
 }
