@@ -122,7 +122,13 @@ pub fn wide_apply(matrix: Matrix, vector: WideVector) -> WideVector {
 fn wide_dot(row: Vector, vector: WideVector) -> big.Integer {
   var sum = big.Integer.from_int(0)
   for axis, entry in row {
-    if entry != 0 { sum = sum.add(vector[axis].mul_int(entry)) }
+    // Most of a rotation's entries need no multiplication, which is slow for wide numbers.
+    match entry {
+      0 => {}
+      1 => sum = sum.add(vector[axis])
+      -1 => sum = sum.sub(vector[axis])
+      else => sum = sum.add(vector[axis].mul_int(entry))
+    }
   }
 
   sum
