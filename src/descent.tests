@@ -1,6 +1,6 @@
 import ./chain { Rejection, with_wrong_key }
-import ./exact { Matrix }
 import ./closure { Closure, Generators }
+import ./exact { Matrix }
 import ./examples { Drawn, Example, closure_of, mirrored }
 import ./fingerprint
 import ./group_type { GroupType }

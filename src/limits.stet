@@ -67,7 +67,7 @@ pub fn Limits.max_growth(self, chain_depth: Int, chain_index: Int) -> Int? {
 }
 
 // Returns true only if the limits allow every way for a chain's index to get `growth` times larger.
-pub fn Limits.allows_any_steps(self, chain_depth: Int, chain_index: Int, growth: Int) -> Bool {
+pub fn Limits.allows_any_route(self, chain_depth: Int, chain_index: Int, growth: Int) -> Bool {
   if growth > @max_step_index(chain_depth, chain_index) { return false }
 
   match self {

@@ -66,7 +66,7 @@ fn LookBack.leads_to_goal(self, edit cache: Cache, chain: Chain, step: Step) -> 
   if not group.has_all(@goal.last_key) { return false }
 
   // Some chain of maximal subgroups leads to any subgroup, but it may be too long or too steep.
-  if limits.allows_any_steps(depth, index, growth) { return true }
+  if limits.allows_any_route(depth, index, growth) { return true }
 
   longer = chain.extended(step, group)
   @first_step(longer, next => @leads_to_goal(edit cache, longer, next)) is not none

@@ -38,12 +38,12 @@ proof fn growth_is_limited(limits: Limits, depth: Int, index: Int, steps: [Int])
   }
 }
 
-// Where `allows_any_steps` says so, a chain is within the limits whichever steps it goes on by. So
+// Where `allows_any_route` says so, a chain is within the limits whichever steps it goes on by. So
 // relying on it never lets a chain that's left out of the tree make a match into a repeat.
-pub proof fn any_steps_are_allowed(limits: Limits, depth: Int, index: Int, steps: [Int]) {
+pub proof fn any_route_is_allowed(limits: Limits, depth: Int, index: Int, steps: [Int]) {
   require depth >= 0, index >= 1, every step in steps { step >= 2 }
   claim every growth: Int {
-    if growth == growth_by(steps) and limits.allows_any_steps(depth, index, growth) {
+    if growth == growth_by(steps) and limits.allows_any_route(depth, index, growth) {
       limits.allows_all(depth, index, steps)
     }
   }
